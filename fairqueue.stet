@@ -1,0 +1,3 @@
+// A fair queue for unlimited callers in fixed space.
+
+pub module

@@ -2,10 +2,13 @@
 //
 // Each caller is dealt a small hand of the shared queues, and each of its requests joins the
 // lightest of those. A flood can only fill its own hand, which is seldom all of anyone else's.
+// The queues take turns by the work that they've been charged, which is a request's estimate while
+// it runs, and what it really used once it has finished.
 
 pub module
 
 import ./hand
+import ./turns { Turn, Turns }
 
 pub type Secret = hand.Secret
 pub type Count = Size where it >= 1
@@ -28,6 +31,15 @@ pub type Ticket { pub readonly queue: Size, serial: Int }
 
 Ticket is Equal
 
+// A request whose turn has come. It counts toward `concurrency` until its ticket is finished.
+pub data Started<T: Owned> { ticket: Ticket, request: T }
+
+pub data Usage {
+  waiting: Size,    // How many requests are waiting.
+  used: Micros,     // The work that finished requests have used.
+  charged: Micros,  // That, and the estimates of those that are running.
+}
+
 // Every queue in the caller's hand was full. The request is given back, so that it can be answered.
 pub data Full<T: Owned> { request: T }
 
@@ -35,22 +47,41 @@ Full<T: Owned> is Shown {
   fn text(self) -> Text { "every queue in the caller's hand is full" }
 }
 
+// The ticket's request hasn't started, or has already finished.
+pub data NotRunning {}
+
+NotRunning is Shown {
+  fn text(self) -> Text { "the ticket's request isn't running" }
+}
+
 type Waiting<T: Owned> { serial: Int, caller: Text, estimate: Work, request: T }
 
-type Queue<T: Owned> { waiting: Deque<Waiting<T>> = Deque(), waiting_work: Micros = 0 }
+type Running { caller: Text, estimate: Work }
+
+type Queue<T: Owned> {
+  waiting: Deque<Waiting<T>> = Deque(),
+  waiting_work: Micros = 0,
+  running_work: Micros = 0,
+  used: Micros = 0,
+  since: Int = 0,  // The event at which it began to wait for its next turn.
+}
 
 pub type FairQueue<T: Owned> {
   pub readonly limits: Limits,
   secret: Secret,
   queues: List<Queue<T>>,
+  turns: Turns,  // Has just the queues in which something is waiting.
+  running: Map<Ticket, Running> = Map(),
   waiting: Size = 0,
-  next_serial: Int = 0,
-} where queues.size == limits.queues
+  events: Int = 0,  // Counts the requests accepted and the requests started.
+} where queues.size == limits.queues and turns.size == limits.queues
+  claim @running.size <= @limits.concurrency
   claim every queue in @queues { queue.waiting.size <= @limits.queue_length }
 
 // Callers that don't know `secret` can't choose whose queues they share.
 pub fn FairQueue.new(limits: Limits, secret: Secret) -> FairQueue<T> {
-  FairQueue { limits, secret, queues: List.filled_by(limits.queues, _ => Queue<T> {}) }
+  queues = List.filled_by(limits.queues, _ => Queue<T> {})
+  FairQueue { limits, secret, queues, turns: Turns.new(limits.queues) }
 }
 
 // Returns the numbers of the queues that this caller's requests may join.
@@ -72,17 +103,61 @@ pub fn FairQueue.submit(edit self, caller: Str, take request: T, estimate: Work)
   claim if succeeds { is_lightest(before, dealt, result.queue) }
 
   chosen = @lightest_with_room(@hand_of(caller)) else fail Full { request }
-  ticket = Ticket { queue: chosen, serial: @next_serial }
-  @next_serial += 1
+  ticket = Ticket { queue: chosen, serial: @events }
+  @events += 1
   @waiting += 1
 
   edit queue = @queues[chosen]
   queue.waiting.push_back(Waiting { serial: ticket.serial, caller, estimate, request })
   queue.waiting_work += estimate.micros()
+  if queue.waiting.size == 1 {
+    queue.since = ticket.serial
+    @turns.set(chosen, queue.turn(chosen))
+  }
+
   ticket
 }
 
+// Starts the oldest request of the queue whose turn it is, and charges that queue its estimate.
+// Returns none if nothing is waiting, or if as many are running as `concurrency` allows.
+pub fn FairQueue.dispatch(edit self) -> Started<T>? {
+  if @running.size >= @limits.concurrency { return none }
+  chosen = try @turns.first()
+  edit queue = @queues[chosen]
+  Waiting { serial, caller, estimate, request } =
+    queue.waiting.pop_front() else panic("a queue only has a turn while something is waiting in it")
+
+  queue.waiting_work -= estimate.micros()
+  queue.running_work += estimate.micros()
+  queue.since = @events
+  @events += 1
+  @waiting -= 1
+  @turns.set(chosen, queue.turn(chosen))
+
+  ticket = Ticket { queue: chosen, serial }
+  @running[ticket] = Running { caller, estimate }
+  Started { ticket, request }
+}
+
+// Makes room for another request to run, and charges this one's queue `used` in place of the
+// estimate. Call it once for each request that was started, even if its work failed.
+pub fn FairQueue.finish(edit self, ticket: Ticket, used: Work) fails NotRunning {
+  run = @running.swap_remove(ticket) else fail NotRunning {}
+  edit queue = @queues[ticket.queue]
+  queue.running_work -= run.estimate.micros()
+  queue.used += used.micros()
+  @turns.set(ticket.queue, queue.turn(ticket.queue))
+}
+
 pub fn FairQueue.waiting_count(self) -> Size { @waiting }
+
+pub fn FairQueue.running_count(self) -> Size { @running.size }
+
+pub fn FairQueue.usage(self, queue: Size) -> Usage {
+  require queue < @limits.queues
+
+  @queues[queue].usage()
+}
 
 // A queue can be full of small requests and still be the lightest, so room is tested first.
 fn FairQueue.lightest_with_room(self, dealt: [Size]) -> Size? {
@@ -102,6 +177,16 @@ fn FairQueue.lightest_with_room(self, dealt: [Size]) -> Size? {
 }
 
 fn FairQueue.load(self, queue: Size) -> Micros { @queues[queue].waiting_work }
+
+fn Queue.usage(self) -> Usage {
+  Usage { waiting: @waiting.size, used: @used, charged: @charged() }
+}
+
+fn Queue.charged(self) -> Micros { @used + @running_work }
+
+fn Queue.turn(self, number: Size) -> Turn? {
+  if @waiting.is_empty() { none } else { Turn { queue: number, work: @charged(), since: @since } }
+}
 
 pub spec fn FairQueue.is_full(self, queue: Int) -> Bool {
   0 <= queue < @queues.size and @queues[queue].waiting.size == @limits.queue_length

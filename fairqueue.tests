@@ -26,3 +26,95 @@ test "a request joins a heavier queue if the lightest one is full" {
   expect jobs.submit("ann", "small", 1ms).queue == heavy
   expect jobs.submit("ann", "small", 1ms) fails Full { .. }
 }
+
+// With these limits, "ann", "bo" and "cy" each have a queue to themselves.
+fn apart(concurrency: Count) -> FairQueue<Text> {
+  make(Limits { concurrency, hand_size: 1, queue_length: 1000 })
+}
+
+expect Set.of(["ann", "bo", "cy"].flat_map(caller => apart(1).hand_of(caller))).size == 3
+
+// Each request is its caller's name, so that a test can see whose turn it was.
+fn add(edit jobs: FairQueue<Text>, caller: Str, count: Int, estimate: Work) {
+  for _ in 0..count { _ = jobs.submit(caller, caller, estimate) }
+}
+
+fn start(edit jobs: FairQueue<Text>) -> Started<Text> {
+  jobs.dispatch() else panic("nothing could start")
+}
+
+// Runs `count` requests one after another, and lists whose they were.
+fn serve(edit jobs: FairQueue<Text>, count: Int, work_of: fn(Str) -> Work) -> Text {
+  var callers = List<Text>()
+  for _ in 0..count {
+    started = start(edit jobs)
+    jobs.finish(started.ticket, work_of(started.request))
+    callers.push(started.request)
+  }
+
+  callers.join(" ")
+}
+
+test "no more run at once than the limit" {
+  var jobs = apart(2)
+  expect jobs.dispatch() is none
+  add(edit jobs, "ann", 3, 1ms)
+  first = start(edit jobs)
+  _ = start(edit jobs)
+  expect jobs.dispatch() is none and jobs.running_count() == 2 and jobs.waiting_count() == 1
+  jobs.finish(first.ticket, 1ms)
+  expect jobs.dispatch() is not none
+}
+
+test "a queue is charged the estimate, and then what was used instead" {
+  var jobs = apart(2)
+  short = jobs.submit("ann", "short", 10ms)
+  long = jobs.submit("ann", "long", 20ms)
+  expect jobs.usage(short.queue) == Usage { waiting: 2, used: 0, charged: 0 }
+  expect start(edit jobs).ticket == short and start(edit jobs).ticket == long
+  expect jobs.usage(short.queue) == Usage { waiting: 0, used: 0, charged: 30_000 }
+  jobs.finish(long, 75ms)
+  expect jobs.usage(short.queue) == Usage { waiting: 0, used: 75_000, charged: 85_000 }
+  jobs.finish(short, 1us)
+  expect jobs.usage(short.queue) == Usage { waiting: 0, used: 75_001, charged: 75_001 }
+}
+
+test "a request can't be finished before it starts, or twice" {
+  var jobs = apart(1)
+  ticket = jobs.submit("ann", "once", 1ms)
+  expect jobs.finish(ticket, 5ms) fails NotRunning {}
+  _ = start(edit jobs)
+  jobs.finish(ticket, 5ms)
+  expect jobs.finish(ticket, 5ms) fails NotRunning {}
+  expect jobs.usage(ticket.queue).charged == 5000
+}
+
+test "charges stay exact beyond the longest Duration" {
+  var jobs = apart(1)
+  longest = (1 << 60) * 1us
+  add(edit jobs, "ann", 100, longest)
+  _ = serve(edit jobs, 100, _ => longest)
+  expect jobs.usage(jobs.hand_of("ann")[0]).charged == i128(1 << 60) * 100
+}
+
+test "turns go by the work that was used, whatever was estimated" {
+  var jobs = apart(1)
+  add(edit jobs, "ann", 9, each(0s, 1ms, 1h))
+  add(edit jobs, "bo", 9, 1ms)
+  order = serve(edit jobs, 9, caller => if caller == "ann" { 3ms } else { 1ms })
+  expect order == "ann bo bo bo ann bo bo bo ann"
+}
+
+test "until requests finish, turns go by their estimates" {
+  var jobs = apart(6)
+  add(edit jobs, "ann", 6, 2ms)
+  add(edit jobs, "bo", 6, 1ms)
+  expect List.filled_by(6, _ => start(edit jobs).request).join(" ") == "ann bo bo ann bo bo"
+}
+
+test "queues that are level take turns, even if every estimate is zero" {
+  var jobs = apart(4)
+  add(edit jobs, "ann", 4, 0s)
+  add(edit jobs, "bo", 4, 0s)
+  expect List.filled_by(4, _ => start(edit jobs).request).join(" ") == "ann bo ann bo"
+}

@@ -58,12 +58,15 @@ type Waiting<T: Owned> { serial: Int, caller: Text, estimate: Work, request: T }
 
 type Running { caller: Text, estimate: Work }
 
+// A queue's position is the work that it has been charged, plus what it has skipped. Of the queues
+// in which something is waiting, the one with the lowest position goes next.
 type Queue<T: Owned> {
   waiting: Deque<Waiting<T>> = Deque(),
   waiting_work: Micros = 0,
   running_work: Micros = 0,
   used: Micros = 0,
-  since: Int = 0,  // The event at which it began to wait for its next turn.
+  skipped: Micros = 0,  // Turns that it had no use for, and can't save for later.
+  since: Int = 0,       // The event at which it began to wait for its next turn.
 }
 
 pub type FairQueue<T: Owned> {
@@ -73,7 +76,9 @@ pub type FairQueue<T: Owned> {
   turns: Turns,  // Has just the queues in which something is waiting.
   running: Map<Ticket, Running> = Map(),
   waiting: Size = 0,
-  events: Int = 0,  // Counts the requests accepted and the requests started.
+  level: Micros = 0,     // The position that the turns have reached. It never goes back.
+  furthest: Micros = 0,  // The highest settled position that any queue has had after a finish.
+  events: Int = 0,       // Counts the requests accepted and the requests started.
 } where queues.size == limits.queues and turns.size == limits.queues
   claim @running.size <= @limits.concurrency
   claim every queue in @queues { queue.waiting.size <= @limits.queue_length }
@@ -111,6 +116,7 @@ pub fn FairQueue.submit(edit self, caller: Str, take request: T, estimate: Work)
   queue.waiting.push_back(Waiting { serial: ticket.serial, caller, estimate, request })
   queue.waiting_work += estimate.micros()
   if queue.waiting.size == 1 {
+    queue.skipped += max(@level - queue.position(), 0)
     queue.since = ticket.serial
     @turns.set(chosen, queue.turn(chosen))
   }
@@ -127,6 +133,9 @@ pub fn FairQueue.dispatch(edit self) -> Started<T>? {
   Waiting { serial, caller, estimate, request } =
     queue.waiting.pop_front() else panic("a queue only has a turn while something is waiting in it")
 
+  // Estimates are left out of the level. If one were too high, a newcomer would be put behind work
+  // that's never done, and would stay there when the estimate was corrected.
+  @level = max(@level, queue.settled_position())
   queue.waiting_work -= estimate.micros()
   queue.running_work += estimate.micros()
   queue.since = @events
@@ -146,7 +155,12 @@ pub fn FairQueue.finish(edit self, ticket: Ticket, used: Work) fails NotRunning 
   edit queue = @queues[ticket.queue]
   queue.running_work -= run.estimate.micros()
   queue.used += used.micros()
+
+  // Requests that are too quick to measure would otherwise keep the turn forever.
+  if used == 0s { queue.skipped += 1 }
   @turns.set(ticket.queue, queue.turn(ticket.queue))
+  @furthest = max(@furthest, queue.settled_position())
+  @level_if_idle()
 }
 
 pub fn FairQueue.waiting_count(self) -> Size { @waiting }
@@ -176,7 +190,15 @@ fn FairQueue.lightest_with_room(self, dealt: [Size]) -> Size? {
   lightest
 }
 
-fn FairQueue.load(self, queue: Size) -> Micros { @queues[queue].waiting_work }
+// How far the level has to rise before a request that joined this queue would start.
+fn FairQueue.load(self, queue: Size) -> Micros {
+  max(@queues[queue].position() - @level, 0) + @queues[queue].waiting_work
+}
+
+// Once nothing is waiting or running, no queue is owed a turn, so they all start even again.
+fn FairQueue.level_if_idle(edit self) {
+  if @waiting == 0 and @running.size == 0 { @level = max(@level, @furthest) }
+}
 
 fn Queue.usage(self) -> Usage {
   Usage { waiting: @waiting.size, used: @used, charged: @charged() }
@@ -184,8 +206,13 @@ fn Queue.usage(self) -> Usage {
 
 fn Queue.charged(self) -> Micros { @used + @running_work }
 
+fn Queue.position(self) -> Micros { @charged() + @skipped }
+
+// The position without any estimates, which no correction can lower.
+fn Queue.settled_position(self) -> Micros { @used + @skipped }
+
 fn Queue.turn(self, number: Size) -> Turn? {
-  if @waiting.is_empty() { none } else { Turn { queue: number, work: @charged(), since: @since } }
+  if @waiting.is_empty() { none } else { Turn { queue: number, work: @position(), since: @since } }
 }
 
 pub spec fn FairQueue.is_full(self, queue: Int) -> Bool {

@@ -118,3 +118,56 @@ test "queues that are level take turns, even if every estimate is zero" {
   add(edit jobs, "bo", 4, 0s)
   expect List.filled_by(4, _ => start(edit jobs).request).join(" ") == "ann bo ann bo"
 }
+
+test "a queue can't save up turns while it's empty" {
+  var jobs = apart(1)
+  add(edit jobs, "ann", 200, 1ms)
+  _ = serve(edit jobs, 100, _ => 1ms)
+  add(edit jobs, "bo", 100, 1ms)
+  expect serve(edit jobs, 6, _ => 1ms) == "bo ann bo ann bo ann"
+}
+
+test "a queue can't lose its debt by emptying while others wait" {
+  var jobs = apart(1)
+  add(edit jobs, "ann", 1, 1ms)
+  add(edit jobs, "bo", 9, 1ms)
+  expect serve(edit jobs, 1, _ => 3500us) == "ann"
+  add(edit jobs, "ann", 1, 1ms)
+  expect serve(edit jobs, 5, _ => 1ms) == "bo bo bo bo ann"
+}
+
+test "work that was done before an idle spell isn't held against a queue" {
+  var jobs = apart(1)
+  add(edit jobs, "ann", 1, 1ms)
+  _ = serve(edit jobs, 1, _ => 1h)
+  add(edit jobs, "bo", 9, 1ms)
+  add(edit jobs, "ann", 9, 1ms)
+  expect serve(edit jobs, 4, _ => 1ms) == "bo ann bo ann"
+  expect jobs.usage(jobs.hand_of("ann")[0]).charged == (1h + 2ms).micros()
+}
+
+test "a flood's high estimates don't put a newcomer behind it" {
+  var jobs = apart(4)
+  add(edit jobs, "ann", 500, 1h)
+  running = List.filled_by(4, _ => start(edit jobs).ticket)
+  add(edit jobs, "bo", 1, 1ms)
+  for ticket in running { jobs.finish(ticket, 1ms) }
+  expect start(edit jobs).request == "bo"
+}
+
+test "requests that take no time can't starve another queue" {
+  var jobs = apart(1)
+  add(edit jobs, "ann", 2, 0s)
+  add(edit jobs, "bo", 500, 0s)
+  order = serve(edit jobs, 5, caller => if caller == "ann" { 3us } else { 0s })
+  expect order == "ann bo bo bo ann"
+  expect jobs.usage(jobs.hand_of("bo")[0]).charged == 0
+}
+
+test "an empty queue that's far ahead is heavier than one with a little waiting" {
+  var jobs = make(Limits { concurrency: 1, queues: 2, hand_size: 2 })
+  add(edit jobs, "ann", 2, 1ms)
+  slow = start(edit jobs).ticket
+  jobs.finish(slow, 1h)
+  expect jobs.submit("bo", "quick", 1ms).queue != slow.queue
+}

@@ -163,6 +163,18 @@ pub fn FairQueue.finish(edit self, ticket: Ticket, used: Work) fails NotRunning 
   @level_if_idle()
 }
 
+// Takes back a request that's still waiting, as when its caller has given up. It costs its queue
+// nothing. Returns none if the request has already started or been canceled.
+pub fn FairQueue.cancel(edit self, ticket: Ticket) -> T? {
+  edit queue = try @queues.get(ticket.queue)
+  Waiting { estimate, request, .. } = queue.waiting.remove(try queue.find(ticket.serial))
+  queue.waiting_work -= estimate.micros()
+  @waiting -= 1
+  @turns.set(ticket.queue, queue.turn(ticket.queue))
+  @level_if_idle()
+  request
+}
+
 pub fn FairQueue.waiting_count(self) -> Size { @waiting }
 
 pub fn FairQueue.running_count(self) -> Size { @running.size }
@@ -198,6 +210,19 @@ fn FairQueue.load(self, queue: Size) -> Micros {
 // Once nothing is waiting or running, no queue is owed a turn, so they all start even again.
 fn FairQueue.level_if_idle(edit self) {
   if @waiting == 0 and @running.size == 0 { @level = max(@level, @furthest) }
+}
+
+// This is a binary search, since requests wait in the order of their serial numbers.
+fn Queue.find(self, serial: Int) -> Size? {
+  var low = 0, high = @waiting.size
+  while low < high {
+    middle = (low + high) / 2
+    found = @waiting[middle].serial
+    if found == serial { return middle }
+    if found < serial { low = middle + 1 } else { high = middle }
+  }
+
+  none
 }
 
 fn Queue.usage(self) -> Usage {

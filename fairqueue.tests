@@ -171,3 +171,28 @@ test "an empty queue that's far ahead is heavier than one with a little waiting"
   jobs.finish(slow, 1h)
   expect jobs.submit("bo", "quick", 1ms).queue != slow.queue
 }
+
+test "canceling gives a request back, makes room and costs nothing" {
+  var jobs = make(Limits { concurrency: 1, hand_size: 1, queue_length: 5 })
+  tickets = List.filled_by(5, n => jobs.submit("ann", "{n}", 1ms))
+  gone = each(0..5)
+  expect jobs.cancel(tickets[gone]) == "{gone}" and jobs.cancel(tickets[gone]) is none
+  expect jobs.usage(tickets[0].queue) == Usage { waiting: 4, used: 0, charged: 0 }
+  _ = jobs.submit("ann", "5", 1ms)
+  expect serve(edit jobs, 5, _ => 1ms) == "0 1 2 3 4 5".replace("{gone} ", "")
+}
+
+test "a request that has started can't be canceled" {
+  var jobs = apart(1)
+  ticket = jobs.submit("ann", "too late", 1ms)
+  _ = start(edit jobs)
+  expect jobs.cancel(ticket) is none and jobs.running_count() == 1
+}
+
+test "a queue whose only request is canceled gives up its turn" {
+  var jobs = apart(2)
+  ticket = jobs.submit("ann", "ann", 1ms)
+  add(edit jobs, "bo", 1, 1ms)
+  _ = jobs.cancel(ticket)
+  expect start(edit jobs).request == "bo" and jobs.dispatch() is none
+}

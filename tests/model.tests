@@ -1,0 +1,162 @@
+// Compares the package with a slow model, which keeps one list of every request that was accepted
+// and works out the rest from that. All that it takes from the package is each caller's hand.
+import fairqueue { FairQueue, Full, Limits, NotRunning, Ticket }
+import random
+
+type Stage = waiting | running | finished(Int) | canceled
+type Request { queue: Int, estimate: Int, stage: Stage }
+
+type Model {
+  limits: Limits,
+  requests: List<Request> = [],  // A request's index here is its id.
+  line: List<Int> = [],          // The queues that have requests waiting, longest wait first.
+  skipped: List<Int>,
+  level: Int = 0,
+}
+
+fn Model.total(self, queue: Int, amount: fn(Request) -> Int) -> Int {
+  @requests.filter(request => request.queue == queue).sum(request => amount(request))
+}
+
+fn Model.waiting(self, queue: Int) -> Int { @total(queue, r => Int(r.stage is :waiting)) }
+
+fn Model.used(self, queue: Int) -> Int {
+  @total(queue, r => if r.stage is :finished(used) { used } else { 0 })
+}
+
+fn Model.charged(self, queue: Int) -> Int {
+  @used(queue) + @total(queue, r => if r.stage is :running { r.estimate } else { 0 })
+}
+
+fn Model.lead(self, queue: Int) -> Int { @charged(queue) + @skipped[queue] - @level }
+
+fn Model.load(self, queue: Int) -> Int {
+  max(@lead(queue), 0) + @total(queue, r => if r.stage is :waiting { r.estimate } else { 0 })
+}
+
+fn Model.count(self, stage: Stage) -> Int { @requests.count(request => request.stage == stage) }
+
+// Returns the queue that the request joined.
+fn Model.submit(edit self, hand: [Size], estimate: Int) -> Int? {
+  with_room = hand.filter(queue => @waiting(queue) < @limits.queue_length)
+  queue = try with_room.min_by(each_queue => @load(each_queue))
+  if not @line.has(queue) {
+    @line.push(queue)
+    behind = max(-@lead(queue), 0)
+    @skipped[queue] += behind
+  }
+
+  @requests.push(Request { queue, estimate, stage: :waiting })
+  queue
+}
+
+// Returns the id of the request that started.
+fn Model.dispatch(edit self) -> Int? {
+  if @count(:running) == @limits.concurrency { return none }
+  queue = try @line.min_by(each_queue => @lead(each_queue))
+  id = try @requests.find_where(request => request.queue == queue and request.stage is :waiting)
+  @level = max(@level, @used(queue) + @skipped[queue])
+  @line = @line.filter(other => other != queue) + [queue]
+  @move(id, :running)
+  id
+}
+
+fn Model.move(edit self, id: Int, stage: Stage) {
+  @requests[id].stage = stage
+  if stage is :finished(0) { @skipped[@requests[id].queue] += 1 }
+  @line = @line.filter(queue => @waiting(queue) > 0)
+  if @count(:waiting) + @count(:running) == 0 {
+    for queue in 0..@limits.queues { @level += max(@lead(queue), 0) }
+  }
+}
+
+// These are small, so that hands overlap, queues fill up and positions tie.
+type Few = Int where 1 <= it <= 4
+type Amount = Int where 0 <= it <= 6
+
+// A u8 picks a request.
+type Step = submit(Few, Amount) | dispatch | finish(u8, Amount) | finish_any(u8) | cancel(u8)
+
+type Pair { jobs: FairQueue<Int>, model: Model, tickets: List<Ticket> = [] }
+
+fn Pair.new(limits: Limits) -> Pair {
+  Pair {
+    jobs: FairQueue.new(limits, [7; 16]),
+    model: Model { limits, skipped: List.filled(limits.queues, 0) },
+  }
+}
+
+fn Pair.submit(edit self, caller: Str, estimate: Int) {
+  id = @tickets.size
+  if @model.submit(@jobs.hand_of(caller), estimate) is some(queue) {
+    @tickets.push(@jobs.submit(caller, id, estimate * 1us))
+    expect @tickets[id].queue == queue
+  } else {
+    expect @jobs.submit(caller, id, estimate * 1us) fails Full { request: id }
+  }
+}
+
+fn Pair.dispatch(edit self) {
+  started = @jobs.dispatch()
+  expected = @model.dispatch()
+  expect started?.request == expected and started?.ticket == expected.map(id => @tickets[id])
+}
+
+fn Pair.finish(edit self, id: Int, used: Int) {
+  if @model.requests[id].stage is :running {
+    @jobs.finish(@tickets[id], used * 1us)
+    @model.move(id, :finished(used))
+  } else {
+    expect @jobs.finish(@tickets[id], used * 1us) fails NotRunning {}
+  }
+}
+
+fn Pair.cancel(edit self, id: Int) {
+  if @model.requests[id].stage is :waiting {
+    expect @jobs.cancel(@tickets[id]) == id
+    @model.move(id, :canceled)
+  } else {
+    expect @jobs.cancel(@tickets[id]) is none
+  }
+}
+
+fn Pair.take_step(edit self, step: Step) {
+  count = @tickets.size
+  running = List.filled_by(count, id => id).filter(id => @model.requests[id].stage is :running)
+  match step {
+    :submit(caller, estimate) => @submit("caller {caller}", estimate)
+    :dispatch => @dispatch()
+    :finish(pick, used) => if running.size > 0 { @finish(running[Int(pick) % running.size], used) }
+    :finish_any(pick) => if count > 0 { @finish(Int(pick) % count, 1) }
+    :cancel(pick) => if count > 0 { @cancel(count - 1 - Int(pick) % count) }
+  }
+
+  expect @jobs.waiting_count() == @model.count(:waiting)
+  expect @jobs.running_count() == @model.count(:running)
+  for queue in 0..@model.limits.queues {
+    usage = @jobs.usage(queue)
+    expect usage.waiting == @model.waiting(queue)
+    expect usage.used == @model.used(queue) and usage.charged == @model.charged(queue)
+  }
+}
+
+test "it agrees with the model" (sizes: (Few, Few, Few, Few), steps: List<Step>) {
+  (concurrency, hand_size, spare, queue_length) = sizes
+  var pair = Pair(Limits { concurrency, queues: hand_size + spare - 1, hand_size, queue_length })
+  for step in steps { pair.take_step(step) }
+}
+
+// Generated lists are short, and seldom stay busy for long enough to build up a debt.
+test "it agrees with the model over long runs" {
+  var rng = random.new(each(0..20))
+  var pair = Pair(Limits { concurrency: 3, queues: 7, hand_size: 2, queue_length: 3 })
+  for n in 0..400 {
+    is_rush = n % 100 < 50
+    pair.take_step(match rng.below(if is_rush { 9 } else { 6 }) {
+      0 | 1 => :dispatch
+      2 | 3 => :finish(u8(rng.below(256)), rng.below(7))
+      4 => :cancel(u8(rng.below(8)))
+      else => :submit(1 + rng.below(4), rng.below(7))
+    })
+  }
+}

@@ -7,10 +7,14 @@
 
 pub module
 
+import ./floods
 import ./hand
 import ./turns { Turn, Turns }
 
 pub type Secret = hand.Secret
+pub type Report = floods.Report
+pub type Caller = floods.Caller
+pub type Neighbor = floods.Neighbor
 pub type Count = Size where it >= 1
 
 // How long a request is expected to take, or did take.
@@ -183,6 +187,23 @@ pub fn FairQueue.usage(self, queue: Size) -> Usage {
   require queue < @limits.queues
 
   @queues[queue].usage()
+}
+
+// Reports the floods, which are the callers with at least `flood_size` requests waiting, and the
+// other callers whose hands share a queue with one. It looks at every waiting and running request.
+//
+// No record is kept of a caller with nothing waiting or running, even if it was just refused. To
+// have such callers covered too, name them in `others`.
+pub fn FairQueue.report(self, flood_size: Count, others: [Text] = []) -> Report {
+  var waiting = Map<Text, Int>()
+  for queue in @queues {
+    for entry in queue.waiting { waiting.increment(entry.caller) }
+  }
+
+  for _, run in @running { _ = waiting.get_or_insert(run.caller, 0) }
+  for name in others { _ = waiting.get_or_insert(name, 0) }
+  callers = waiting.map((name, count) => Caller { name, waiting: count, hand: @hand_of(name) })
+  floods.report(callers, flood_size)
 }
 
 // A queue can be full of small requests and still be the lightest, so room is tested first.

@@ -196,3 +196,43 @@ test "a queue whose only request is canceled gives up its turn" {
   _ = jobs.cancel(ticket)
   expect start(edit jobs).request == "bo" and jobs.dispatch() is none
 }
+
+test "a report covers callers that are running, waiting or named, once each" {
+  var jobs = make(Limits { concurrency: 1, queues: 2, hand_size: 2, queue_length: 3 })
+  add(edit jobs, "running", 1, 1ms)
+  _ = start(edit jobs)
+  add(edit jobs, "waiting", 2, 1ms)
+  add(edit jobs, "flood", 4, 1ms)
+  expect jobs.submit("refused", "", 1ms) fails Full { .. }
+
+  report = jobs.report(flood_size: 4)
+  expect report.floods == [Caller { name: "flood", waiting: 4, hand: jobs.hand_of("flood") }]
+  expect report.neighbors.map(neighbor => neighbor.name) == ["running", "waiting"]
+
+  wider = jobs.report(flood_size: 4, others: ["refused", "flood", "waiting", "refused"])
+  expect wider.floods == report.floods
+  expect wider.neighbors.map(neighbor => neighbor.name) == ["refused", "running", "waiting"]
+  expect jobs.report(flood_size: 5).floods.is_empty()
+}
+
+test "the callers that are reported as trapped are the ones that a flood shuts out" {
+  var jobs = make(Limits { concurrency: 1, queues: 8, hand_size: 3, queue_length: 2 })
+  add(edit jobs, "flood", 6, 1ms)
+  names = List.filled_by(1000, n => "caller {n}")
+  neighbors = jobs.report(flood_size: 6, others: names).neighbors
+
+  var refused = Set<Text>()
+  for name in names {
+    ticket = jobs.submit(name, name, 1ms) catch _ {
+      refused.add(name)
+      continue
+    }
+
+    _ = jobs.cancel(ticket)
+  }
+
+  expect refused == Set.of(neighbors.filter(each => each.is_trapped).map(each => each.name))
+
+  // Of the 56 possible hands, 1 is the flood's and 45 others overlap it. That's 18 and 821 in 1000.
+  expect 5 <= refused.size <= 31 and 785 <= neighbors.size <= 857
+}

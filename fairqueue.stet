@@ -11,7 +11,6 @@ import ./floods
 import ./hand
 import ./turns { Turn, Turns }
 
-pub type Secret = hand.Secret
 pub type Report = floods.Report
 pub type Caller = floods.Caller
 pub type Neighbor = floods.Neighbor
@@ -75,7 +74,7 @@ type Queue<T: Owned> {
 
 pub type FairQueue<T: Owned> {
   pub readonly limits: Limits,
-  secret: Secret,
+  key: hand.HashKey,
   queues: List<Queue<T>>,
   turns: Turns,  // Has just the queues in which something is waiting.
   running: Map<Ticket, Running> = Map(),
@@ -87,10 +86,11 @@ pub type FairQueue<T: Owned> {
   claim @running.size <= @limits.concurrency
   claim every queue in @queues { queue.waiting.size <= @limits.queue_length }
 
-// Callers that don't know `secret` can't choose whose queues they share.
-pub fn FairQueue.new(limits: Limits, secret: Secret) -> FairQueue<T> {
+// Callers that don't know `secret` can't choose whose queues they share, so pass something like
+// `Random.bytes(16)`. The same secret and limits always deal the same hands.
+pub fn FairQueue.new(limits: Limits, secret: [u8]) -> FairQueue<T> {
   queues = List.filled_by(limits.queues, _ => Queue<T> {})
-  FairQueue { limits, secret, queues, turns: Turns.new(limits.queues) }
+  FairQueue { limits, key: hand.key_from(secret), queues, turns: Turns.new(limits.queues) }
 }
 
 // Returns the numbers of the queues that this caller's requests may join.
@@ -98,7 +98,7 @@ pub fn FairQueue.hand_of(self, caller: Str) -> List<Size> {
   claim result.size == @limits.hand_size and result.all_distinct(queue => queue)
   claim every queue in result { queue < @limits.queues }
 
-  hand.deal(@secret, caller, @limits.queues, @limits.hand_size)
+  hand.deal(@key, caller, @limits.queues, @limits.hand_size)
 }
 
 // Adds a request to the lightest queue in its caller's hand that has room.

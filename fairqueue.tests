@@ -1,6 +1,4 @@
-const secret: Secret = [7; 16]
-
-fn make(limits: Limits) -> FairQueue<Text> { FairQueue.new(limits, secret) }
+fn make(limits: Limits) -> FairQueue<Text> { FairQueue.new(limits, "secret") }
 
 test "a flood fills its own hand, and is then refused" {
   var jobs = make(Limits { concurrency: 1, queues: 16, hand_size: 3, queue_length: 2 })

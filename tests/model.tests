@@ -81,7 +81,7 @@ type Pair { jobs: FairQueue<Int>, model: Model, tickets: List<Ticket> = [] }
 
 fn Pair.new(limits: Limits) -> Pair {
   Pair {
-    jobs: FairQueue.new(limits, [7; 16]),
+    jobs: FairQueue.new(limits, "secret"),
     model: Model { limits, skipped: List.filled(limits.queues, 0) },
   }
 }

@@ -72,7 +72,9 @@ type Queue<T: Owned> {
   since: Int = 0,       // The event at which it began to wait for its next turn.
 }
 
-pub type FairQueue<T: Owned> {
+// One task can own this, or several can share it through a port, as in
+// `shared port Jobs = FairQueue<Job>`. No method waits or reads a clock.
+pub port type FairQueue<T: Owned> {
   pub readonly limits: Limits,
   key: hand.HashKey,
   queues: List<Queue<T>>,

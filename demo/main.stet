@@ -1,0 +1,105 @@
+// A service with twenty ordinary callers and one that floods it. It runs for a second with a single
+// queue, and then for a second with the same room split into hands.
+import fairqueue { FairQueue, Limits, Report, Started }
+import tasks
+
+data Job { caller: Text, cost: Duration, sent: MonotonicTime }
+
+shared port Jobs = FairQueue<Job>
+
+// This is woken whenever a job may have become able to start.
+const changed = tasks.Notify.new()
+
+// The service's side: take requests in, and run them as their turns come.
+
+fn send(caller: Str, cost: Duration) {
+  job = Job { caller, cost, sent: Clock.monotonic() }
+  _ = Jobs.submit(caller, job, estimate: 5ms) catch _ { return Scores.add_refused(caller) }
+  changed.wake_all()
+}
+
+fn serve() {
+  tasks.workers(() => changed.wait_for_item(() => Jobs.dispatch()), run)
+}
+
+fn run(take started: Started<Job>) {
+  began = Clock.monotonic()
+
+  // A job that panics still has to be finished, or it would keep its place forever.
+  tasks.isolated(() => work_on(started.request)) catch stop { Log.line("a job failed: {stop}") }
+  Jobs.finish(started.ticket, used: Clock.monotonic() - began) catch e { panic("{e}") }
+  changed.wake_all()
+}
+
+fn work_on(job: Job) {
+  Scores.add_started(job.caller, Clock.monotonic() - job.sent)
+  _ = tasks.sleep(job.cost)
+}
+
+// The rest makes up the traffic, and keeps the score.
+
+const flooder = "crawler"
+
+data Score { started: Int = 0, refused: Int = 0, longest_wait: Duration = 0s }
+data Scoreboard { flood: Score = Score {}, others: Score = Score {} }
+
+shared port Scores = Scoreboard { add_started, add_refused, snapshot }
+
+fn Scoreboard.score_of(self, caller: Str) -> edit Score {
+  if caller == flooder { @flood } else { @others }
+}
+
+fn Scoreboard.add_started(edit self, caller: Str, waited: Duration) {
+  edit score = @score_of(caller)
+  score.started += 1
+  score.longest_wait = max(score.longest_wait, waited)
+}
+
+fn Scoreboard.add_refused(edit self, caller: Str) { @score_of(caller).refused += 1 }
+
+fn Scoreboard.snapshot(self) -> Scoreboard { self }
+
+// For a second, the flood asks for ten times the work that the service can do.
+fn make_traffic(customers: [Text]) {
+  for tick in 0..200 {
+    for _ in 0..10 { send(flooder, 20ms) }
+    send(customers[tick % customers.size], 4ms)
+    _ = tasks.sleep(5ms)
+  }
+}
+
+fn trial(limits: Limits, secret: [u8]) -> (Scoreboard, Report) {
+  customers = List.filled_by(20, n => "customer {n + 1}")
+  with Jobs = FairQueue<Job>.new(limits, secret), Scores = Scoreboard {} {
+    tasks.cancel_when(() => make_traffic(customers), serve)
+    (Scores.snapshot(), Jobs.report(flood_size: 20, others: customers))
+  }
+}
+
+const one_queue = Limits { concurrency: 4, queues: 1, hand_size: 1, queue_length: 640 }
+const in_hands = Limits { concurrency: 4, queues: 64, hand_size: 4, queue_length: 10 }
+
+fn print_scores(title: Str, scores: Scoreboard) {
+  Console.print(title)
+  for (name, score) in [(flooder, scores.flood), ("customers", scores.others)] {
+    Console.print(
+      "  {name}: {score.started} started, {score.refused} refused, "
+        + "longest wait {score.longest_wait.ms()} ms"
+    )
+  }
+}
+
+fn main() {
+  secret = Random.bytes(16)
+  print_scores("One queue of 640", trial(one_queue, secret).0)
+  (scores, report) = trial(in_hands, secret)
+  print_scores("64 queues of 10, in hands of 4", scores)
+  for flood in report.floods {
+    Console.print("{flood.name} is flooding queues {flood.hand}, with {flood.waiting} waiting")
+  }
+
+  for neighbor in report.neighbors {
+    outlook = if neighbor.is_trapped { "has no others" } else { "can go around" }
+    Console.print("  {neighbor.name} shares {neighbor.shared}, and {outlook}")
+  }
+}

@@ -1,0 +1,63 @@
+import fairqueue { FairQueue, Limits }
+import tasks
+
+shared port Jobs = FairQueue<Int>
+shared port Outcomes = Ledger { add, begin_work, end_work, snapshot }
+
+type Ledger { ids: List<Int> = [], at_work: Int = 0, most_at_work: Int = 0, used: Int = 0 }
+
+fn Ledger.add(edit self, id: Int) { @ids.push(id) }
+
+fn Ledger.begin_work(edit self) {
+  @at_work += 1
+  @most_at_work = max(@most_at_work, @at_work)
+}
+
+fn Ledger.end_work(edit self, used: Duration) {
+  @at_work -= 1
+  @used += used.micros()
+}
+
+fn Ledger.snapshot(self) -> Ledger { self }
+
+const changed = tasks.Notify.new()
+const limits = Limits { concurrency: 2, queues: 4, hand_size: 2, queue_length: 2 }
+
+// Each client gives up after a few milliseconds, which races with its request's turn.
+fn client(id: Int) {
+  _ = tasks.sleep(id * 300us)
+  ticket = Jobs.submit("caller {id % 3}", id, 1ms) catch full { return Outcomes.add(full.request) }
+  changed.wake_all()
+  _ = tasks.sleep(id % 5 * 1ms)
+  if Jobs.cancel(ticket) is some(request) { Outcomes.add(request) }
+}
+
+fn worker() {
+  while changed.wait_for_item(() => Jobs.dispatch()) is :ok(started) {
+    Outcomes.begin_work()
+    began = Clock.monotonic()
+    _ = tasks.sleep(started.request % 4 * 1ms)
+    used = Clock.monotonic() - began
+    Outcomes.end_work(used)
+    Outcomes.add(started.request)
+    Jobs.finish(started.ticket, used) catch e { panic("{e}") }
+    changed.wake_all()
+  }
+}
+
+test "when tasks share it, each request is refused, canceled or run, exactly once"
+    with Jobs = FairQueue<Int>.new(limits, "secret"), Outcomes = Ledger {} {
+  // There are more workers than the limit, so that only the queue holds them back.
+  simulate(
+    () => tasks.cancel_when(
+      () => tasks.map_index(24, id => client(id)),
+      () => tasks.map_index(5, _ => worker()),
+    )
+  )
+
+  ledger = Outcomes.snapshot()
+  expect ledger.ids.sorted() == List.filled_by(24, id => id)
+  expect 1 <= ledger.most_at_work <= 2
+  expect Jobs.waiting_count() == 0 and Jobs.running_count() == 0
+  expect List.filled_by(4, queue => Jobs.usage(queue).charged).sum() == ledger.used
+}

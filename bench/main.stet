@@ -1,0 +1,50 @@
+// Times the package under a flood, among callers that are never seen twice.
+import fairqueue { FairQueue, Limits, Ticket }
+
+const rounds = 2_000_000
+
+// In each round the flood and a new caller both submit, and one request finishes and one starts.
+fn time_traffic(limits: Limits) {
+  var jobs = FairQueue<Int>.new(limits, "secret"), running = Deque<Ticket>(), refused = 0
+  began = Clock.monotonic()
+  for round in 0..rounds {
+    _ = jobs.submit("flood", round, 1ms) catch _ {}
+
+    // Only every second round has one, so that these callers alone don't overload the service.
+    if round % 2 == 0 {
+      _ = jobs.submit("caller {round}", round, 1ms) catch _ { refused += 1 }
+    }
+
+    if running.size == limits.concurrency and running.pop_front() is some(ticket) {
+      jobs.finish(ticket, (500 + round % 1000) * 1us)
+    }
+
+    if jobs.dispatch() is some(started) { running.push_back(started.ticket) }
+  }
+
+  nanos = (Clock.monotonic() - began).micros() * 1000 / rounds
+  Console.print("{limits}\n  {nanos} ns a round, and {refused} new callers refused")
+}
+
+// Fills the queues with a million requests, reports on them, and cancels them in a scattered order.
+fn time_backlog(limits: Limits) {
+  count = 1_000_000
+  var jobs = FairQueue<Int>.new(limits, "secret")
+  tickets = List.filled_by(count, n => {
+    jobs.submit(if n % 100 == 0 { "flood" } else { "caller {n}" }, n, 1ms)
+  })
+
+  began = Clock.monotonic()
+  neighbors = jobs.report(flood_size: 1000).neighbors.size
+  reported = Clock.monotonic()
+  for n in 0..count { _ = jobs.cancel(tickets[n * 7919 % count]) }
+  nanos = (Clock.monotonic() - reported).micros() * 1000 / count
+  Console.print("{limits}\n  {neighbors} neighbors in {reported - began}, {nanos} ns a cancel")
+}
+
+fn main() {
+  time_traffic(Limits { concurrency: 64 })
+  time_traffic(Limits { concurrency: 10_000, queues: 1_000_000, hand_size: 8 })
+  time_traffic(Limits { concurrency: 64, queues: 4096, hand_size: 64 })
+  time_backlog(Limits { concurrency: 1, queues: 512, queue_length: 5000 })
+}

@@ -71,6 +71,7 @@ type Queue<T: Owned> {
   skipped: Micros = 0,  // Turns that it had no use for, and can't save for later.
   since: Int = 0,       // The event at which it began to wait for its next turn.
 }
+  claim @waiting_work == @waiting.items().sum(entry => entry.estimate.micros())
 
 // One task can own this, or several can share it through a port, as in
 // `shared port Jobs = FairQueue<Job>`. No method waits or reads a clock.
@@ -87,6 +88,21 @@ pub port type FairQueue<T: Owned> {
 } where queues.size == limits.queues and turns.size == limits.queues
   claim @running.size <= @limits.concurrency
   claim every queue in @queues { queue.waiting.size <= @limits.queue_length }
+
+  // What a queue has been charged beyond `used` is just the estimates of what's running now.
+  claim every ticket, _ in @running { ticket.queue < @queues.size }
+  claim every number, queue in @queues { queue.running_work == estimates_in(@running, number) }
+
+  // Nothing but a finish changes what a queue has used.
+  claim every pub method except [finish] {
+    every number in 0..@queues.size { @queues[number].used == (old @queues)[number].used }
+  }
+
+  // A queue's tickets are issued and started in order, so none is in two places at once.
+  claim every queue in @queues { queue.is_in_order(@events) }
+  claim every ticket, _ in @running {
+    ticket.serial < @events and @queues[ticket.queue].is_all_after(ticket.serial)
+  }
 
 // Callers that don't know `secret` can't choose whose queues they share, so pass something like
 // `Random.bytes(16)`. The same secret and limits always deal the same hands.
@@ -119,8 +135,7 @@ pub fn FairQueue.submit(edit self, caller: Str, take request: T, estimate: Work)
   @waiting += 1
 
   edit queue = @queues[chosen]
-  queue.waiting.push_back(Waiting { serial: ticket.serial, caller, estimate, request })
-  queue.waiting_work += estimate.micros()
+  queue.push(Waiting { serial: ticket.serial, caller, estimate, request })
   if queue.waiting.size == 1 {
     queue.skipped += max(@level - queue.position(), 0)
     queue.since = ticket.serial
@@ -136,13 +151,11 @@ pub fn FairQueue.dispatch(edit self) -> Started<T>? {
   if @running.size >= @limits.concurrency { return none }
   chosen = try @turns.first()
   edit queue = @queues[chosen]
-  Waiting { serial, caller, estimate, request } =
-    queue.waiting.pop_front() else panic("a queue only has a turn while something is waiting in it")
+  Waiting { serial, caller, estimate, request } = queue.remove(0)
 
   // Estimates are left out of the level. If one were too high, a newcomer would be put behind work
   // that's never done, and would stay there when the estimate was corrected.
   @level = max(@level, queue.settled_position())
-  queue.waiting_work -= estimate.micros()
   queue.running_work += estimate.micros()
   queue.since = @events
   @events += 1
@@ -150,6 +163,7 @@ pub fn FairQueue.dispatch(edit self) -> Started<T>? {
   @turns.set(chosen, queue.turn(chosen))
 
   ticket = Ticket { queue: chosen, serial }
+  prove not @running.has(ticket)
   @running[ticket] = Running { caller, estimate }
   Started { ticket, request }
 }
@@ -157,6 +171,22 @@ pub fn FairQueue.dispatch(edit self) -> Started<T>? {
 // Makes room for another request to run, and charges this one's queue `used` in place of the
 // estimate. Call it once for each request that was started, even if its work failed.
 pub fn FairQueue.finish(edit self, ticket: Ticket, used: Work) fails NotRunning {
+  spec before = old self
+
+  claim fails == not before.running.has(ticket)
+  claim if fails { identical(self, before) }
+  claim not @running.has(ticket)
+  claim every other: Ticket {
+    other == ticket or @running.get(other) == before.running.get(other)
+  }
+
+  claim if succeeds {
+    every number in 0..@queues.size {
+      @queues[number].used
+        == before.queues[number].used + if number == ticket.queue { used.micros() } else { 0 }
+    }
+  }
+
   run = @running.swap_remove(ticket) else fail NotRunning {}
   edit queue = @queues[ticket.queue]
   queue.running_work -= run.estimate.micros()
@@ -173,8 +203,7 @@ pub fn FairQueue.finish(edit self, ticket: Ticket, used: Work) fails NotRunning 
 // nothing. Returns none if the request has already started or been canceled.
 pub fn FairQueue.cancel(edit self, ticket: Ticket) -> T? {
   edit queue = try @queues.get(ticket.queue)
-  Waiting { estimate, request, .. } = queue.waiting.remove(try queue.find(ticket.serial))
-  queue.waiting_work -= estimate.micros()
+  Waiting { request, .. } = queue.remove(try queue.find(ticket.serial))
   @waiting -= 1
   @turns.set(ticket.queue, queue.turn(ticket.queue))
   @level_if_idle()
@@ -187,6 +216,8 @@ pub fn FairQueue.running_count(self) -> Size { @running.size }
 
 pub fn FairQueue.usage(self, queue: Size) -> Usage {
   require queue < @limits.queues
+  claim result.used == @queues[queue].used
+  claim result.charged == result.used + estimates_in(@running, queue)
 
   @queues[queue].usage()
 }
@@ -235,8 +266,32 @@ fn FairQueue.level_if_idle(edit self) {
   if @waiting == 0 and @running.size == 0 { @level = max(@level, @furthest) }
 }
 
+fn Queue.push(edit self, take entry: Waiting<T>) {
+  @waiting_work += entry.estimate.micros()
+  @waiting.push_back(entry)
+}
+
+fn Queue.remove(edit self, at: Size) -> Waiting<T> {
+  require at < @waiting.size
+  spec before = old self
+
+  claim identical(result, before.waiting[at])
+  claim identical(@waiting.items(), before.waiting.items().without(at))
+  claim every i in 0..@waiting.size {
+    @waiting[i].serial == before.waiting[if i < at { i } else { i + 1 }].serial
+  }
+
+  claim @used == before.used and @running_work == before.running_work and @skipped == before.skipped
+
+  entry = @waiting.remove(at)
+  @waiting_work -= entry.estimate.micros()
+  entry
+}
+
 // This is a binary search, since requests wait in the order of their serial numbers.
 fn Queue.find(self, serial: Int) -> Size? {
+  claim if result is some(at) { at < @waiting.size and @waiting[at].serial == serial }
+
   var low = 0, high = @waiting.size
   while low < high {
     middle = (low + high) / 2
@@ -276,4 +331,19 @@ spec fn is_lightest<T: Owned>(jobs: FairQueue<T>, dealt: [Size], choice: Size?) 
   } else {
     every queue in dealt { jobs.is_full(queue) }
   }
+}
+
+spec fn estimates_in(running: Map<Ticket, Running>, queue: Int) -> Int {
+  running.entry_list()
+    .sum(entry => if entry.key.queue == queue { entry.value.estimate.micros() } else { 0 })
+}
+
+spec fn Queue.is_in_order(self, next_serial: Int) -> Bool {
+  every i in 0..@waiting.size {
+    @waiting[i].serial < next_serial and every j in 0..i { @waiting[j].serial < @waiting[i].serial }
+  }
+}
+
+spec fn Queue.is_all_after(self, serial: Int) -> Bool {
+  every i in 0..@waiting.size { serial < @waiting[i].serial }
 }

@@ -88,6 +88,8 @@ pub port type FairQueue<T: Owned> {
 } where queues.size == limits.queues and turns.size == limits.queues
   claim @running.size <= @limits.concurrency
   claim every queue in @queues { queue.waiting.size <= @limits.queue_length }
+  claim @waiting == @queues.sum(queue => queue.waiting.size)
+  claim every number, queue in @queues { queue.is_placed_at(@turns.turn_of(number)) }
 
   // What a queue has been charged beyond `used` is just the estimates of what's running now.
   claim every ticket, _ in @running { ticket.queue < @queues.size }
@@ -99,7 +101,7 @@ pub port type FairQueue<T: Owned> {
   }
 
   // A queue's tickets are issued and started in order, so none is in two places at once.
-  claim every queue in @queues { queue.is_in_order(@events) }
+  claim every queue in @queues { queue.is_in_order() and queue.is_all_before(@events) }
   claim every ticket, _ in @running {
     ticket.serial < @events and @queues[ticket.queue].is_all_after(ticket.serial)
   }
@@ -128,6 +130,14 @@ pub fn FairQueue.submit(edit self, caller: Str, take request: T, estimate: Work)
   claim fails == every queue in dealt { before.is_full(queue) }
   claim if fails { identical(self, before) }
   claim if succeeds { is_lightest(before, dealt, result.queue) }
+  claim identical(@running, before.running)
+  claim if succeeds {
+    identical(
+      @line(result.queue),
+      before.line(result.queue)
+        + [Waiting { serial: result.serial, caller, estimate, request: old request }],
+    ) and @has_same_lines(before, except: result.queue)
+  }
 
   chosen = @lightest_with_room(@hand_of(caller)) else fail Full { request }
   ticket = Ticket { queue: chosen, serial: @events }
@@ -148,6 +158,28 @@ pub fn FairQueue.submit(edit self, caller: Str, take request: T, estimate: Work)
 // Starts the oldest request of the queue whose turn it is, and charges that queue its estimate.
 // Returns none if nothing is waiting, or if as many are running as `concurrency` allows.
 pub fn FairQueue.dispatch(edit self) -> Started<T>? {
+  spec before = old self
+
+  claim (result is none)
+    == (before.running.size == @limits.concurrency
+      or every queue in before.queues { queue.waiting.size == 0 })
+  claim if result is some(started) {
+    ticket = started.ticket
+    oldest = before.line(ticket.queue)[0]
+    before.is_next(ticket.queue)
+      and ticket.serial == oldest.serial
+      and identical(started.request, oldest.request)
+      and identical(@line(ticket.queue), before.line(ticket.queue).without(0))
+      and @has_same_lines(before, except: ticket.queue)
+      and not before.running.has(ticket)
+      and @running.get(ticket)?.estimate == oldest.estimate
+      and every other: Ticket {
+        other == ticket or @running.get(other) == before.running.get(other)
+      }
+  } else {
+    identical(self, before)
+  }
+
   if @running.size >= @limits.concurrency { return none }
   chosen = try @turns.first()
   edit queue = @queues[chosen]
@@ -175,7 +207,7 @@ pub fn FairQueue.finish(edit self, ticket: Ticket, used: Work) fails NotRunning 
 
   claim fails == not before.running.has(ticket)
   claim if fails { identical(self, before) }
-  claim not @running.has(ticket)
+  claim not @running.has(ticket) and @has_same_lines(before, except: none)
   claim every other: Ticket {
     other == ticket or @running.get(other) == before.running.get(other)
   }
@@ -202,6 +234,21 @@ pub fn FairQueue.finish(edit self, ticket: Ticket, used: Work) fails NotRunning 
 // Takes back a request that's still waiting, as when its caller has given up. It costs its queue
 // nothing. Returns none if the request has already started or been canceled.
 pub fn FairQueue.cancel(edit self, ticket: Ticket) -> T? {
+  spec before = old self
+  spec line = before.line(ticket.queue)
+
+  claim (result is none) == every entry in line { entry.serial != ticket.serial }
+  claim identical(@running, before.running) and @has_same_lines(before, except: ticket.queue)
+  claim if result is some(request) {
+    any at in 0..line.size {
+      line[at].serial == ticket.serial
+        and identical(request, line[at].request)
+        and identical(@line(ticket.queue), line.without(at))
+    }
+  } else {
+    identical(self, before)
+  }
+
   edit queue = try @queues.get(ticket.queue)
   Waiting { request, .. } = queue.remove(try queue.find(ticket.serial))
   @waiting -= 1
@@ -246,7 +293,7 @@ fn FairQueue.lightest_with_room(self, dealt: [Size]) -> Size? {
   var lightest: Size? = none, least: Micros = 0
   for at, queue in dealt {
     invariant is_lightest(self, dealt[..at], lightest)
-    invariant if lightest is some(best) { least == @load(best) }
+    invariant if lightest is some(best) { least == @exact_load(best) }
 
     if @queues[queue].waiting.size >= @limits.queue_length { continue }
     load = @load(queue)
@@ -290,10 +337,19 @@ fn Queue.remove(edit self, at: Size) -> Waiting<T> {
 
 // This is a binary search, since requests wait in the order of their serial numbers.
 fn Queue.find(self, serial: Int) -> Size? {
+  proved require @is_in_order()
   claim if result is some(at) { at < @waiting.size and @waiting[at].serial == serial }
+  claim if result is none {
+    every i in 0..@waiting.size { @waiting[i].serial != serial }
+  }
 
   var low = 0, high = @waiting.size
   while low < high {
+    decreases high - low
+    invariant every i in 0..@waiting.size {
+      if @waiting[i].serial == serial { low <= i < high }
+    }
+
     middle = (low + high) / 2
     found = @waiting[middle].serial
     if found == serial { return middle }
@@ -318,6 +374,8 @@ fn Queue.turn(self, number: Size) -> Turn? {
   if @waiting.is_empty() { none } else { Turn { queue: number, work: @position(), since: @since } }
 }
 
+// The claims above are written in terms of these definitions, which are never compiled.
+
 pub spec fn FairQueue.is_full(self, queue: Int) -> Bool {
   0 <= queue < @queues.size and @queues[queue].waiting.size == @limits.queue_length
 }
@@ -325,9 +383,9 @@ pub spec fn FairQueue.is_full(self, queue: Int) -> Bool {
 // Whether `choice` is the lightest of the queues in `dealt` that have room, or none if none has.
 spec fn is_lightest<T: Owned>(jobs: FairQueue<T>, dealt: [Size], choice: Size?) -> Bool {
   if choice is some(chosen) {
-    dealt.has(chosen)
-      and not jobs.is_full(chosen)
-      and every other in dealt { jobs.is_full(other) or jobs.load(chosen) <= jobs.load(other) }
+    dealt.has(chosen) and not jobs.is_full(chosen) and every other in dealt {
+      jobs.is_full(other) or jobs.exact_load(chosen) <= jobs.exact_load(other)
+    }
   } else {
     every queue in dealt { jobs.is_full(queue) }
   }
@@ -338,12 +396,49 @@ spec fn estimates_in(running: Map<Ticket, Running>, queue: Int) -> Int {
     .sum(entry => if entry.key.queue == queue { entry.value.estimate.micros() } else { 0 })
 }
 
-spec fn Queue.is_in_order(self, next_serial: Int) -> Bool {
+spec fn Queue.is_in_order(self) -> Bool {
   every i in 0..@waiting.size {
-    @waiting[i].serial < next_serial and every j in 0..i { @waiting[j].serial < @waiting[i].serial }
+    every j in 0..i { @waiting[j].serial < @waiting[i].serial }
   }
+}
+
+spec fn Queue.is_all_before(self, serial: Int) -> Bool {
+  every i in 0..@waiting.size { @waiting[i].serial < serial }
 }
 
 spec fn Queue.is_all_after(self, serial: Int) -> Bool {
   every i in 0..@waiting.size { serial < @waiting[i].serial }
+}
+
+spec fn Queue.exact_position(self) -> Int { @used + @running_work + @skipped }
+
+spec fn Queue.is_placed_at(self, turn: Turn?) -> Bool {
+  if turn is some(place) {
+    @waiting.size > 0 and place.work == @exact_position()
+  } else {
+    @waiting.size == 0
+  }
+}
+
+spec fn FairQueue.exact_load(self, queue: Int) -> Int {
+  if not 0 <= queue < @queues.size { return 0 }
+  max(@queues[queue].exact_position() - @level, 0) + @queues[queue].waiting_work
+}
+
+// The requests that are waiting in a queue, oldest first.
+spec fn FairQueue.line(self, queue: Int) -> [Waiting<T>] {
+  if 0 <= queue < @queues.size { @queues[queue].waiting.items() } else { [] }
+}
+
+spec fn FairQueue.has_same_lines(self, before: FairQueue<T>, except: Int?) -> Bool {
+  every queue in 0..@queues.size {
+    queue == except or identical(@line(queue), before.line(queue))
+  }
+}
+
+// Whether something is waiting in this queue, and in none whose position is lower.
+spec fn FairQueue.is_next(self, queue: Int) -> Bool {
+  @line(queue).size > 0 and every other in @queues {
+    other.waiting.size == 0 or @queues[queue].exact_position() <= other.exact_position()
+  }
 }

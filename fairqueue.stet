@@ -95,6 +95,9 @@ pub port type FairQueue<T: Owned> {
   claim every ticket, _ in @running { ticket.queue < @queues.size }
   claim every number, queue in @queues { queue.running_work == estimates_in(@running, number) }
 
+  // A caller's hand never changes.
+  claim every pub method { @deals_like(old self) }
+
   // Nothing but a finish changes what a queue has used.
   claim every pub method except [finish] {
     every number in 0..@queues.size { @queues[number].used == (old @queues)[number].used }
@@ -389,6 +392,10 @@ spec fn is_lightest<T: Owned>(jobs: FairQueue<T>, dealt: [Size], choice: Size?) 
   } else {
     every queue in dealt { jobs.is_full(queue) }
   }
+}
+
+pub spec fn FairQueue.deals_like(self, other: FairQueue<T>) -> Bool {
+  @key == other.key and @limits == other.limits
 }
 
 spec fn estimates_in(running: Map<Ticket, Running>, queue: Int) -> Int {

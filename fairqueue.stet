@@ -7,6 +7,9 @@
 
 pub module
 
+// A panic in a shared value ends the whole program, so each index has to be proved.
+must only panic explicitly
+
 import ./floods
 import ./hand
 import ./turns { Turn, Turns }
@@ -150,7 +153,7 @@ pub fn FairQueue.submit(edit self, caller: Str, take request: T, estimate: Work)
   edit queue = @queues[chosen]
   queue.push(Waiting { serial: ticket.serial, caller, estimate, request })
   if queue.waiting.size == 1 {
-    queue.skipped += max(@level - queue.position(), 0)
+    queue.skipped = plus(queue.skipped, excess(@level, queue.position()))
     queue.since = ticket.serial
     @turns.set(chosen, queue.turn(chosen))
   }
@@ -278,9 +281,9 @@ pub fn FairQueue.usage(self, queue: Size) -> Usage {
 // No record is kept of a caller with nothing waiting or running, even if it was just refused. To
 // have such callers covered too, name them in `others`.
 pub fn FairQueue.report(self, flood_size: Count, others: [Text] = []) -> Report {
-  var waiting = Map<Text, Int>()
+  var waiting = Map<Text, Size>()
   for queue in @queues {
-    for entry in queue.waiting { waiting.increment(entry.caller) }
+    for entry in queue.waiting { waiting.get_or_insert(entry.caller, 0) += 1 }
   }
 
   for _, run in @running { _ = waiting.get_or_insert(run.caller, 0) }
@@ -291,6 +294,7 @@ pub fn FairQueue.report(self, flood_size: Count, others: [Text] = []) -> Report 
 
 // A queue can be full of small requests and still be the lightest, so room is tested first.
 fn FairQueue.lightest_with_room(self, dealt: [Size]) -> Size? {
+  proved require every queue in dealt { queue < @queues.size }
   claim is_lightest(self, dealt, result)
 
   var lightest: Size? = none, least: Micros = 0
@@ -308,7 +312,9 @@ fn FairQueue.lightest_with_room(self, dealt: [Size]) -> Size? {
 
 // How far the level has to rise before a request that joined this queue would start.
 fn FairQueue.load(self, queue: Size) -> Micros {
-  max(@queues[queue].position() - @level, 0) + @queues[queue].waiting_work
+  require queue < @queues.size
+
+  plus(excess(@queues[queue].position(), @level), @queues[queue].waiting_work)
 }
 
 // Once nothing is waiting or running, no queue is owed a turn, so they all start even again.
@@ -366,16 +372,25 @@ fn Queue.usage(self) -> Usage {
   Usage { waiting: @waiting.size, used: @used, charged: @charged() }
 }
 
-fn Queue.charged(self) -> Micros { @used + @running_work }
+fn Queue.charged(self) -> Micros { plus(@used, @running_work) }
 
-fn Queue.position(self) -> Micros { @charged() + @skipped }
+fn Queue.position(self) -> Micros { plus(@charged(), @skipped) }
 
 // The position without any estimates, which no correction can lower.
-fn Queue.settled_position(self) -> Micros { @used + @skipped }
+fn Queue.settled_position(self) -> Micros { plus(@used, @skipped) }
 
 fn Queue.turn(self, number: Size) -> Turn? {
   if @waiting.is_empty() { none } else { Turn { queue: number, work: @position(), since: @since } }
 }
+
+fn plus(a: Micros, b: Micros) -> Micros { a.checked_add(b) else total_is_too_large() }
+
+fn excess(a: Micros, b: Micros) -> Micros {
+  if a <= b { 0 } else { a.checked_sub(b) else total_is_too_large() }
+}
+
+// It would take some 2^66 requests of the longest Duration to get here.
+fn total_is_too_large() -> never { panic("a total of work doesn't fit in 128 bits") }
 
 // The claims above are written in terms of these definitions, which are never compiled.
 

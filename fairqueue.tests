@@ -1,3 +1,5 @@
+import random
+
 fn make(limits: Limits) -> FairQueue<Text> { FairQueue.new(limits, "secret") }
 
 test "a flood fills its own hand, and is then refused" {
@@ -233,4 +235,23 @@ test "the callers that are reported as trapped are the ones that a flood shuts o
 
   // Of the 56 possible hands, 1 is the flood's and 45 others overlap it. That's 18 and 821 in 1000.
   expect 5 <= refused.size <= 31 and 785 <= neighbors.size <= 857
+}
+
+type SmallCount = Int where 1 <= it <= 4
+
+// The two callers' estimates have nothing to do with their work, and finishes come in any order.
+test "two busy queues stay within one round of each other" (concurrency: SmallCount, seed: u8) {
+  var jobs = apart(concurrency), rng = random.new(seed), running = List<Started<Text>>()
+  for _ in 0..100 {
+    add(edit jobs, "ann", 1, rng.below(2) * 1ms)
+    add(edit jobs, "bo", 1, rng.below(11) * 1ms)
+  }
+
+  (ann, bo) = (jobs.hand_of("ann")[0], jobs.hand_of("bo")[0])
+  for _ in 0..90 {
+    while jobs.dispatch() is some(started) { running.push(started) }
+    done = running.swap_remove(rng.below(running.size))
+    jobs.finish(done.ticket, (1 + rng.below(if done.request == "ann" { 10 } else { 3 })) * 1ms)
+    expect (jobs.usage(ann).charged - jobs.usage(bo).charged).abs() <= concurrency * 10_000
+  }
 }

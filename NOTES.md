@@ -13,3 +13,14 @@
 5. My accepted request is never lost and never started twice.
 6. Queues take turns by the work that they've consumed, so a flood can't starve a queue that it doesn't share.
 7. The space that's used depends on the limits, and not on how many callers there have been.
+
+## Other rules
+- A queue is full when `queue_length` requests are waiting in it. Running ones don't count, and a request needs room to wait even if it could start at once.
+- Of equally light queues, a request joins the first in its hand. Of queues with equal positions, the one that has waited longest for its turn goes first.
+- An empty queue can't save up turns. When a request joins it, it skips ahead to the level that the turns have reached, which leaves out estimates. Skipping never changes its charge.
+- A queue that's ahead stays ahead even if it empties. But once nothing at all is waiting or running, every queue starts even again.
+- A request that reports no work is charged none, but its queue skips a microsecond, so that such requests can't keep the turn forever.
+- A canceled request costs its queue nothing.
+- A report lists floods by most waiting, and neighbors by most queues shared, and then each by name. A flood is never listed as a neighbor.
+- Callers' names are compared byte for byte.
+- A ticket is only good for the FairQueue that issued it. In another, it may stand for a different request.

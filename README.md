@@ -1,2 +1,69 @@
 # fairqueue
-A fair queue for unlimited callers in fixed space. Each caller is dealt a few shared queues, so that one flood harms few neighbors.
+A fair queue for unlimited callers in fixed space. Each caller is dealt a small hand of shared queues from a hash of its name, and each request joins the lightest queue in that hand. The queues take turns by the work that they consume. A flood can only fill its own hand, and with the default of 6 queues out of 128, the chance that this is all of another caller's hand is 1 in 5 billion.
+
+Add it to a project with `stet add PATH/TO/THIS/FOLDER local/fairqueue`.
+
+```stet
+import local/fairqueue { FairQueue, Limits }
+
+fn main() {
+  limits = Limits { concurrency: 2, queues: 64, hand_size: 2, queue_length: 3 }
+  var jobs = FairQueue<Text>.new(limits, Random.bytes(16))
+
+  // The crawler fills its two queues, so its seventh request is given back.
+  for page in 1..=7 {
+    _ = jobs.submit("crawler", "page {page}", estimate: 5ms) catch full {
+      Console.print("refused {full.request}")
+    }
+  }
+
+  _ = jobs.submit("ann", "checkout", estimate: 5ms)
+  for flood in jobs.report(flood_size: 5).floods { Console.print("{flood.name} is flooding") }
+
+  // Ann came last, but doesn't wait for the crawler's backlog.
+  while jobs.dispatch() is some(started) {
+    began = Clock.monotonic()
+    Console.print("running {started.request}")
+    jobs.finish(started.ticket, used: Clock.monotonic() - began)
+  }
+}
+```
+
+[demo/main.stet](demo/main.stet) is a service whose tasks share one FairQueue through a port, and is the one to copy for a server. It puts the same flood through a single queue and then through hands. Build it with `stet build demo/main.stet -o tmp/demo`.
+
+## Calls
+| Call | What it does |
+|-|-|
+| `FairQueue<T>.new(limits, secret)` | `Limits` has `concurrency`, `queues` (128), `hand_size` (6) and `queue_length` (50). Each is at least 1, and a hand can't be larger than `queues`. The secret stops callers from choosing their neighbors. |
+| `submit(caller, request, estimate)` | Queues a request and returns its ticket. If the whole hand is full, it fails with `Full`, which holds the request. |
+| `dispatch()` | Returns the next request and its ticket, and charges its queue the estimate. It returns none if nothing is waiting or `concurrency` requests are running. |
+| `finish(ticket, used)` | Replaces the estimate with the work that was used, and lets another request run. It fails with `NotRunning` for a ticket that hasn't started or has already finished. |
+| `cancel(ticket)` | Takes back a request that's still waiting, or returns none. |
+| `report(flood_size, others)` | Lists the floods, which are the callers with at least `flood_size` requests waiting, and their neighbors. For each neighbor, it says which queues are shared and whether that's all of its hand. It covers callers with a request waiting or running, and any that you name in `others`. |
+| `hand_of(caller)`, `usage(queue)`, `waiting_count()`, `running_count()` | Show a caller's queues, a queue's length and charges in microseconds, and the totals. |
+
+- Finish every request that starts, even if its work fails. Until then it counts toward `concurrency`. Nothing is ever interrupted, so give long work a deadline.
+- The package never waits or reads a clock. After a `submit` or a `finish`, call `dispatch` until it returns none.
+- Name a caller by something that it can't choose afresh, such as its account. Each new name gets a new hand.
+- One caller's requests are spread over its hand, so they may start out of order.
+- A rough estimate will do, since it's corrected. A negative estimate or duration panics, so measure with a monotonic clock.
+
+It holds at most `queues * queue_length + concurrency` requests, each with its caller's name, and nothing else about any caller. With the default limits, a request takes about 0.3 µs from `submit` to `finish` ([bench/main.stet](bench/main.stet)). That grows with the square of `hand_size` and the logarithm of `queues`, and a `cancel` may move half a queue.
+
+## What's proved
+- A hand has `hand_size` different queues, and a caller's hand never changes.
+- A request is refused exactly when every queue in its hand is full, and a refusal changes nothing. Otherwise it joins the lightest queue in its hand that has room.
+- However much a flood sends, it can't get a caller refused that has room in a queue outside the flood's hand.
+- A queue's charge is always the work reported for its finished requests, plus the estimates of those that are running. Finishing a request adds exactly the reported work to its own queue, once, and nothing to any other.
+- No more than `concurrency` requests run, and no more than `queue_length` wait in a queue. `dispatch` returns none only at that limit, or when nothing is waiting.
+- An accepted request stays in its queue until it's started or canceled, and only one of those happens, once.
+- `dispatch` starts the oldest request of the waiting queue with the lowest position, which is its charge plus the turns that it has skipped (NOTES.md).
+- No order of calls makes an index go out of range.
+
+The proofs are checked for the request types that this project uses, such as Int. These are only tested:
+- How skipped turns are counted, which also affects what's lightest, and how ties are broken. Both are compared with a slow model.
+- That busy queues get even shares over time, and that hands are spread evenly.
+- The flood report.
+- Use by several tasks at once.
+
+The limits, the signs of durations, the queue number given to `usage` and the overflow of counters and 128-bit totals are checked at run time.

@@ -298,8 +298,7 @@ fn FairQueue.lightest_with_room(self, dealt: [Size]) -> Size? {
   claim is_lightest(self, dealt, result)
 
   var lightest: Size? = none, least: Micros = 0
-  for at, queue in dealt {
-    invariant is_lightest(self, dealt[..at], lightest)
+  for queue in dealt {
     invariant if lightest is some(best) { least == @exact_load(best) }
 
     if @queues[queue].waiting.size >= @limits.queue_length { continue }

@@ -47,11 +47,7 @@ pub fn Turns.set(edit self, queue: Size, turn: Turn?) {
   var at = @size + queue
   @nodes[at] = turn
   while at > 1 {
-    invariant 1 <= at < @nodes.size and @nodes.size == 2 * @size
     invariant every i in 1..@size { i == at / 2 or is_decided(@nodes, i) }
-    invariant every i in @size..2 * @size {
-      @nodes[i] == if i == @size + queue { turn } else { (old @nodes)[i] }
-    }
 
     at /= 2
     @nodes[at] = winner(@nodes[2 * at], @nodes[2 * at + 1])

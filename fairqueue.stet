@@ -72,6 +72,7 @@ type Queue<T: Owned> {
   running_work: Micros = 0,
   used: Micros = 0,
   skipped: Micros = 0,  // Turns that it had no use for, and can't save for later.
+  floor: Micros = 0,    // The level when a request last found it empty.
   since: Int = 0,       // The event at which it began to wait for its next turn.
 }
   claim @waiting_work == @waiting.items().sum(entry => entry.estimate.micros())
@@ -153,7 +154,8 @@ pub fn FairQueue.submit(edit self, caller: Str, take request: T, estimate: Work)
   edit queue = @queues[chosen]
   queue.push(Waiting { serial: ticket.serial, caller, estimate, request })
   if queue.waiting.size == 1 {
-    queue.skipped = plus(queue.skipped, excess(@level, queue.position()))
+    queue.floor = @level
+    queue.skip_to_floor()
     queue.since = ticket.serial
     @turns.set(chosen, queue.turn(chosen))
   }
@@ -232,6 +234,9 @@ pub fn FairQueue.finish(edit self, ticket: Ticket, used: Work) fails NotRunning 
 
   // Requests that are too quick to measure would otherwise keep the turn forever.
   if used == 0s { queue.skipped += 1 }
+
+  // An estimate that was too high may have hidden how far the queue fell behind while it was empty.
+  queue.skip_to_floor()
   @turns.set(ticket.queue, queue.turn(ticket.queue))
   @furthest = max(@furthest, queue.settled_position())
   @level_if_idle()
@@ -320,6 +325,8 @@ fn FairQueue.load(self, queue: Size) -> Micros {
 fn FairQueue.level_if_idle(edit self) {
   if @waiting == 0 and @running.size == 0 { @level = max(@level, @furthest) }
 }
+
+fn Queue.skip_to_floor(edit self) { @skipped = plus(@skipped, excess(@floor, @position())) }
 
 fn Queue.push(edit self, take entry: Waiting<T>) {
   @waiting_work += entry.estimate.micros()

@@ -127,6 +127,28 @@ test "a queue can't save up turns while it's empty" {
   expect serve(edit jobs, 6, _ => 1ms) == "bo ann bo ann bo ann"
 }
 
+test "a queue can't save up turns behind the estimate of a request that's still running" {
+  var jobs = apart(2)
+  add(edit jobs, "ann", 1, each(101ms, 1h))
+  slow = start(edit jobs).ticket
+  add(edit jobs, "bo", 200, 1ms)
+  _ = serve(edit jobs, 100, _ => 1ms)
+  add(edit jobs, "ann", 100, 1ms)
+  jobs.finish(slow, 1ms)
+  expect serve(edit jobs, 6, _ => 1ms) == "ann bo ann bo ann bo"
+  expect jobs.usage(slow.queue).charged == 4000
+}
+
+test "a queue that was kept waiting by its own high estimate gets those turns back" {
+  var jobs = apart(2)
+  add(edit jobs, "ann", 9, 1h)
+  slow = start(edit jobs).ticket
+  add(edit jobs, "bo", 9, 1ms)
+  expect serve(edit jobs, 4, _ => 1ms) == "bo bo bo bo"
+  jobs.finish(slow, 1ms)
+  expect serve(edit jobs, 5, _ => 1ms) == "ann ann ann bo ann"
+}
+
 test "a queue can't lose its debt by emptying while others wait" {
   var jobs = apart(1)
   add(edit jobs, "ann", 1, 1ms)

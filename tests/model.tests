@@ -11,6 +11,7 @@ type Model {
   requests: List<Request> = [],  // A request's index here is its id.
   line: List<Int> = [],          // The queues that have requests waiting, longest wait first.
   skipped: List<Int>,
+  joined_at: List<Int>,  // The level at which each queue last joined the line.
   level: Int = 0,
 }
 
@@ -36,14 +37,19 @@ fn Model.load(self, queue: Int) -> Int {
 
 fn Model.count(self, stage: Stage) -> Int { @requests.count(request => request.stage == stage) }
 
+fn Model.catch_up(edit self, queue: Int) {
+  least = @joined_at[queue] - @charged(queue)
+  @skipped[queue] = max(@skipped[queue], least)
+}
+
 // Returns the queue that the request joined.
 fn Model.submit(edit self, hand: [Size], estimate: Int) -> Int? {
   with_room = hand.filter(queue => @waiting(queue) < @limits.queue_length)
   queue = try with_room.min_by(each_queue => @load(each_queue))
   if not @line.has(queue) {
     @line.push(queue)
-    behind = max(-@lead(queue), 0)
-    @skipped[queue] += behind
+    @joined_at[queue] = @level
+    @catch_up(queue)
   }
 
   @requests.push(Request { queue, estimate, stage: :waiting })
@@ -64,6 +70,7 @@ fn Model.dispatch(edit self) -> Int? {
 fn Model.move(edit self, id: Int, stage: Stage) {
   @requests[id].stage = stage
   if stage is :finished(0) { @skipped[@requests[id].queue] += 1 }
+  @catch_up(@requests[id].queue)
   @line = @line.filter(queue => @waiting(queue) > 0)
   if @count(:waiting) + @count(:running) == 0 {
     for queue in 0..@limits.queues { @level += max(@lead(queue), 0) }
@@ -80,9 +87,10 @@ type Step = submit(Few, Amount) | dispatch | finish(u8, Amount) | finish_any(u8)
 type Pair { jobs: FairQueue<Int>, model: Model, tickets: List<Ticket> = [] }
 
 fn Pair.new(limits: Limits) -> Pair {
+  zeros = List.filled(limits.queues, 0)
   Pair {
     jobs: FairQueue.new(limits, "secret"),
-    model: Model { limits, skipped: List.filled(limits.queues, 0) },
+    model: Model { limits, skipped: zeros, joined_at: zeros },
   }
 }
 

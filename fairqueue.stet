@@ -116,6 +116,10 @@ pub port type FairQueue<T: Owned> {
 // Callers that don't know `secret` can't choose whose queues they share, so pass something like
 // `Random.bytes(16)`. The same secret and limits always deal the same hands.
 pub fn FairQueue.new(limits: Limits, secret: [u8]) -> FairQueue<T> {
+  claim result.limits == limits and result.key == hand.key_from(secret)
+  claim result.waiting == 0 and result.running.size == 0
+  claim every queue in result.queues { queue.used == 0 }
+
   queues = List.filled_by(limits.queues, _ => Queue<T> {})
   FairQueue { limits, key: hand.key_from(secret), queues, turns: Turns.new(limits.queues) }
 }

@@ -1,5 +1,18 @@
 // Laws about several calls. This file is only here for its proofs, and users can't import it.
-import ./fairqueue { FairQueue, Work }
+import ./fairqueue { FairQueue, Limits, Work }
+import ./hand
+
+// A hand is dealt from the secret that was given, the limits and the name, and from nothing else.
+pub proof fn deals_from_its_secret(limits: Limits, secret: [u8], caller: Str) {
+  claim FairQueue<Int>.new(limits, secret).hand_of(caller)
+    == hand.deal(hand.key_from(secret), caller, limits.queues, limits.hand_size)
+}
+
+// Every method keeps `deals_like`, so nothing that happens later changes a hand.
+pub proof fn deals_the_same_hands(jobs: FairQueue<Int>, later: FairQueue<Int>, caller: Str) {
+  require later.deals_like(jobs)
+  claim later.hand_of(caller) == jobs.hand_of(caller)
+}
 
 // However much a flood sends, it can't shut out a caller that has room in a queue of its own.
 pub fn accepts_after_flood(

@@ -102,6 +102,21 @@ pub port type FairQueue<T: Owned> {
   // A caller's hand never changes.
   claim every pub method { @deals_like(old self) }
 
+  // Only these fields ever change, and the limits bound each one. A new field that could grow with
+  // the callers is refused here.
+  claim every pub method {
+    identical(self, FairQueue {
+      ..old self,
+      queues: @queues,
+      turns: @turns,
+      running: @running,
+      waiting: @waiting,
+      level: @level,
+      furthest: @furthest,
+      events: @events,
+    }) and every number, queue in @queues { queue.has_nothing_new((old @queues)[number]) }
+  }
+
   // Nothing but a finish changes what a queue has used.
   claim every pub method except [finish] {
     every number in 0..@queues.size { @queues[number].used == (old @queues)[number].used }
@@ -272,13 +287,22 @@ pub fn FairQueue.cancel(edit self, ticket: Ticket) -> T? {
   request
 }
 
-pub fn FairQueue.waiting_count(self) -> Size { @waiting }
+pub fn FairQueue.waiting_count(self) -> Size {
+  claim result == @queues.sum(queue => queue.waiting.size)
+  claim result <= @limits.queues * @limits.queue_length
 
-pub fn FairQueue.running_count(self) -> Size { @running.size }
+  @waiting
+}
+
+pub fn FairQueue.running_count(self) -> Size {
+  claim result == @running.size and result <= @limits.concurrency
+
+  @running.size
+}
 
 pub fn FairQueue.usage(self, queue: Size) -> Usage {
   require queue < @limits.queues
-  claim result.used == @queues[queue].used
+  claim result.waiting == @line(queue).size and result.used == @queues[queue].used
   claim result.charged == result.used + estimates_in(@running, queue)
 
   @queues[queue].usage()
@@ -426,6 +450,20 @@ pub spec fn FairQueue.deals_like(self, other: FairQueue<T>) -> Bool {
 spec fn estimates_in(running: Map<Ticket, Running>, queue: Int) -> Int {
   running.entry_list()
     .sum(entry => if entry.key.queue == queue { entry.value.estimate.micros() } else { 0 })
+}
+
+// Whether the two differ only in their waiting requests and in some numbers.
+spec fn Queue.has_nothing_new(self, before: Queue<T>) -> Bool {
+  identical(self, Queue {
+    ..before,
+    waiting: @waiting,
+    waiting_work: @waiting_work,
+    running_work: @running_work,
+    used: @used,
+    skipped: @skipped,
+    floor: @floor,
+    since: @since,
+  })
 }
 
 spec fn Queue.is_in_order(self) -> Bool {

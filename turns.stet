@@ -39,7 +39,7 @@ pub fn Turns.first(self) -> Size? {
 pub fn Turns.set(edit self, queue: Size, turn: Turn?) {
   require queue < @size
   proved require if turn is some(given) { given.queue == queue }
-  claim @size == old @size and @turn_of(queue) == turn
+  claim identical(self, Turns { ..old self, nodes: @nodes }) and @turn_of(queue) == turn
   claim every other in 0..@size {
     other == queue or @turn_of(other) == (old self).turn_of(other)
   }

@@ -1,0 +1,55 @@
+// Checks that callers leave nothing behind, whatever becomes of their requests.
+import fairqueue { FairQueue, Limits }
+import sim
+
+const limits = Limits { concurrency: 2, queues: 4, hand_size: 2, queue_length: 2 }
+
+// A copy allocates all that the original holds, including any field that's added later.
+fn bytes_held(jobs: FairQueue<Int>) -> Int {
+  var copies = List<FairQueue<Int>>()
+  copies.reserve(1)
+  sim.bytes_allocated(() => copies.push(jobs))
+}
+
+// Each crowd has 16 new callers. One cancels its request, some are refused and the rest are served.
+fn serve_crowd(edit jobs: FairQueue<Int>, crowd: Int) {
+  var refused = 0
+  for n in 0..16 {
+    ticket = jobs.submit("caller {(crowd * 16 + n).zero_pad(6)}", n, 1ms) catch _ {
+      refused += 1
+      continue
+    }
+
+    if n == 0 { expect jobs.cancel(ticket) == n }
+  }
+
+  expect refused >= 7
+  _ = jobs.report(flood_size: 1, others: ["onlooker {crowd}"])
+  while jobs.dispatch() is some(first) {
+    second = jobs.dispatch()
+    jobs.finish(first.ticket, 1ms)
+    if second is some(started) { jobs.finish(started.ticket, 0s) }
+  }
+}
+
+test "it holds no more after 16,000 callers than after 160" {
+  var jobs = FairQueue<Int>.new(limits, "secret")
+
+  // With a request that never finishes, nothing can be put off until the queue is idle.
+  if each(false, true) {
+    _ = jobs.submit("stays", 0, 1ms)
+    _ = jobs.dispatch()
+  }
+
+  for crowd in 0..10 { serve_crowd(edit jobs, crowd) }
+  early = bytes_held(jobs)
+  for crowd in 10..1000 { serve_crowd(edit jobs, crowd) }
+  expect bytes_held(jobs) == early
+}
+
+test "the measure sees a caller's name while its request is held" {
+  var jobs = FairQueue<Int>.new(limits, "secret")
+  empty = bytes_held(jobs)
+  _ = jobs.submit("x".repeat(10_000), 0, 1ms)
+  expect bytes_held(jobs) >= empty + 10_000
+}

@@ -17,3 +17,13 @@ test "with no flood, nobody is a neighbor" {
   callers = [caller("ann", 9, [0, 1]), caller("bo", 9, [0, 1])]
   expect report(callers, 10) == Report { floods: [], neighbors: [] }
 }
+
+test "ties are listed by name, byte for byte, whatever order the callers came in" {
+  names: List<Text> = ["", "Zed", "ann", "anne", "bo", "émile"]
+  floods = names.map(name => caller(name, 10, [0, 1]))
+  neighbors = names.map(name => caller("{name}!", 0, [1, 2]))
+  (all, first) = ((floods + neighbors).reversed(), each(0..12))
+  found = report(all[first..] + all[..first], 10)
+  expect found.floods == floods
+  expect found.neighbors.map(neighbor => neighbor.name) == names.map(name => "{name}!")
+}

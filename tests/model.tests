@@ -1,10 +1,10 @@
 // Compares the package with a slow model, which keeps one list of every request that was accepted
 // and works out the rest from that. All that it takes from the package is each caller's hand.
-import fairqueue { FairQueue, Full, Limits, NotRunning, Ticket }
+import fairqueue { Caller, FairQueue, Full, Limits, Neighbor, NotRunning, Report, Ticket }
 import random
 
 type Stage = waiting | running | finished(Int) | canceled
-type Request { queue: Int, estimate: Int, stage: Stage }
+type Request { caller: Text, queue: Int, estimate: Int, stage: Stage }
 
 type Model {
   limits: Limits,
@@ -43,7 +43,7 @@ fn Model.catch_up(edit self, queue: Int) {
 }
 
 // Returns the queue that the request joined.
-fn Model.submit(edit self, hand: [Size], estimate: Int) -> Int? {
+fn Model.submit(edit self, caller: Str, hand: [Size], estimate: Int) -> Int? {
   with_room = hand.filter(queue => @waiting(queue) < @limits.queue_length)
   queue = try with_room.min_by(each_queue => @load(each_queue))
   if not @line.has(queue) {
@@ -52,7 +52,7 @@ fn Model.submit(edit self, hand: [Size], estimate: Int) -> Int? {
     @catch_up(queue)
   }
 
-  @requests.push(Request { queue, estimate, stage: :waiting })
+  @requests.push(Request { caller, queue, estimate, stage: :waiting })
   queue
 }
 
@@ -77,12 +77,45 @@ fn Model.move(edit self, id: Int, stage: Stage) {
   }
 }
 
+// Goes through the counts from the highest, and through the names in order for each count.
+fn Model.report(self, flood_size: Int, others: [Text], hand_of: fn(Str) -> List<Size>) -> Report {
+  present = @requests.filter(request => request.stage is :waiting | :running)
+  names = Set.of(present.map(request => request.caller) + others).keys().sorted()
+
+  var floods = List<Caller>()
+  for waiting in reverse flood_size..=present.size {
+    for name in names {
+      if present.count(r => r.caller == name and r.stage is :waiting) == waiting {
+        floods.push(Caller { name, waiting, hand: hand_of(name) })
+      }
+    }
+  }
+
+  var neighbors = List<Neighbor>()
+  for count in reverse 1..=@limits.hand_size {
+    for name in names {
+      shared = hand_of(name).filter(queue => floods.any(flood => flood.hand.has(queue)))
+      if shared.size == count and not floods.any(flood => flood.name == name) {
+        neighbors.push(Neighbor { name, shared, is_trapped: count == @limits.hand_size })
+      }
+    }
+  }
+
+  Report { floods, neighbors }
+}
+
 // These are small, so that hands overlap, queues fill up and positions tie.
 type Few = Int where 1 <= it <= 4
 type Amount = Int where 0 <= it <= 6
 
 // A u8 picks a request.
-type Step = submit(Few, Amount) | dispatch | finish(u8, Amount) | finish_any(u8) | cancel(u8)
+type Step =
+  | submit(Few, Amount)
+  | dispatch
+  | finish(u8, Amount)
+  | finish_any(u8)
+  | cancel(u8)
+  | report(Few, List<Few>)
 
 type Pair { jobs: FairQueue<Int>, model: Model, tickets: List<Ticket> = [] }
 
@@ -96,7 +129,7 @@ fn Pair.new(limits: Limits) -> Pair {
 
 fn Pair.submit(edit self, caller: Str, estimate: Int) {
   id = @tickets.size
-  if @model.submit(@jobs.hand_of(caller), estimate) is some(queue) {
+  if @model.submit(caller, @jobs.hand_of(caller), estimate) is some(queue) {
     @tickets.push(@jobs.submit(caller, id, estimate * 1us))
     expect @tickets[id].queue == queue
   } else {
@@ -128,6 +161,11 @@ fn Pair.cancel(edit self, id: Int) {
   }
 }
 
+fn Pair.report(self, flood_size: Few, others: [Text]) {
+  expected = @model.report(flood_size, others, name => @jobs.hand_of(name))
+  expect @jobs.report(flood_size, others) == expected
+}
+
 fn Pair.take_step(edit self, step: Step) {
   count = @tickets.size
   running = List.filled_by(count, id => id).filter(id => @model.requests[id].stage is :running)
@@ -137,6 +175,7 @@ fn Pair.take_step(edit self, step: Step) {
     :finish(pick, used) => if running.size > 0 { @finish(running[Int(pick) % running.size], used) }
     :finish_any(pick) => if count > 0 { @finish(Int(pick) % count, 1) }
     :cancel(pick) => if count > 0 { @cancel(count - 1 - Int(pick) % count) }
+    :report(flood_size, others) => @report(flood_size, others.map(n => "caller {n + 2}"))
   }
 
   expect @jobs.waiting_count() == @model.count(:waiting)
@@ -166,5 +205,9 @@ test "it agrees with the model over long runs" {
       4 => :cancel(u8(rng.below(8)))
       else => :submit(1 + rng.below(4), rng.below(7))
     })
+
+    if n % 5 == 0 {
+      pair.take_step(:report(1 + rng.below(4), [1 + rng.below(4)]))
+    }
   }
 }

@@ -14,12 +14,25 @@ pub data Report {
 }
 
 pub fn report(callers: [Caller], flood_size: Int) -> Report {
+  spec flooders = callers.filter(caller => caller.waiting >= flood_size)
+
+  claim is_permutation(result.floods, flooders)
+  claim is_permutation(result.neighbors, neighbors_among(callers, flood_size, flooders))
+  claim result.is_in_order()
+
   var floods = callers.filter(caller => caller.waiting >= flood_size), flooded = Set<Size>()
-  for flood in floods { flooded.extend(flood.hand) }
+  for at, flood in floods {
+    invariant every queue: Size { flooded.has(queue) == is_flooded(queue, floods[..at]) }
+
+    flooded.extend(flood.hand)
+  }
 
   var neighbors = List<Neighbor>()
-  for caller in callers {
+  for at, caller in callers {
+    invariant neighbors == neighbors_among(callers[..at], flood_size, flooders)
+
     shared = caller.hand.filter(queue => flooded.has(queue))
+    prove shared == as_neighbor(caller, flooders).shared
     if caller.waiting < flood_size and not shared.is_empty() {
       is_trapped = shared.size == caller.hand.size
       neighbors.push(Neighbor { name: caller.name, shared, is_trapped })
@@ -29,4 +42,35 @@ pub fn report(callers: [Caller], flood_size: Int) -> Report {
   floods.sort_by(flood => (-flood.waiting, flood.name[..]))
   neighbors.sort_by(neighbor => (-neighbor.shared.size, neighbor.name[..]))
   Report { floods, neighbors }
+}
+
+pub spec fn is_flooded(queue: Size, floods: [Caller]) -> Bool {
+  any flood in floods { flood.hand.has(queue) }
+}
+
+pub spec fn as_neighbor(caller: Caller, floods: [Caller]) -> Neighbor {
+  Neighbor {
+    name: caller.name,
+    shared: caller.hand.filter(queue => is_flooded(queue, floods)),
+    is_trapped: caller.hand.all(queue => is_flooded(queue, floods)),
+  }
+}
+
+pub spec fn neighbors_among(callers: [Caller], flood_size: Int, floods: [Caller]) -> [Neighbor] {
+  callers
+    .filter(
+      caller => caller.waiting < flood_size and caller.hand.any(queue => is_flooded(queue, floods))
+    )
+    .map(caller => as_neighbor(caller, floods))
+}
+
+pub spec fn Report.is_in_order(self) -> Bool {
+  every i in 1..@floods.size {
+    (a, b) = (@floods[i - 1], @floods[i])
+    a.waiting > b.waiting or (a.waiting == b.waiting and a.name <= b.name)
+  }
+    and every i in 1..@neighbors.size {
+      (a, b) = (@neighbors[i - 1], @neighbors[i])
+      a.shared.size > b.shared.size or (a.shared.size == b.shared.size and a.name <= b.name)
+    }
 }

@@ -199,7 +199,7 @@ pub fn FairQueue.dispatch(edit self) -> Started<T>? {
       and identical(@line(ticket.queue), before.line(ticket.queue).without(0))
       and @has_same_lines(before, except: ticket.queue)
       and not before.running.has(ticket)
-      and @running.get(ticket)?.estimate == oldest.estimate
+      and @running.get(ticket) == Running { caller: oldest.caller, estimate: oldest.estimate }
       and every other: Ticket {
         other == ticket or @running.get(other) == before.running.get(other)
       }
@@ -314,15 +314,79 @@ pub fn FairQueue.usage(self, queue: Size) -> Usage {
 // No record is kept of a caller with nothing waiting or running, even if it was just refused. To
 // have such callers covered too, name them in `others`.
 pub fn FairQueue.report(self, flood_size: Count, others: [Text] = []) -> Report {
+  claim result.is_in_order()
+  claim result.floods.all_distinct(flood => flood.name)
+  claim result.neighbors.all_distinct(neighbor => neighbor.name)
+  claim every flood in result.floods {
+    flood.waiting == @waiting_from(flood.name) and flood.hand == @hand_of(flood.name)
+  }
+
+  claim every name: Text {
+    result.floods.any(flood => flood.name == name) == (@waiting_from(name) >= flood_size)
+  }
+
+  claim every neighbor in result.neighbors {
+    neighbor == floods.as_neighbor(neighbor.name, @hand_of(neighbor.name), result.floods)
+  }
+
+  claim every neighbor in result.neighbors {
+    @is_covered(neighbor.name, others)
+      and @waiting_from(neighbor.name) < flood_size
+      and neighbor.shared.size > 0
+  }
+
+  claim every name: Text {
+    if @is_covered(name, others)
+        and @waiting_from(name) < flood_size
+        and floods.shares_a_queue(@hand_of(name), result.floods) {
+      result.neighbors.any(neighbor => neighbor.name == name)
+    }
+  }
+
+  waiting = @count_waiting(others)
+  callers = waiting.map((name, count) => Caller { name, waiting: count, hand: @hand_of(name) })
+  prove every caller in callers {
+    @is_covered(caller.name, others)
+      and caller.waiting == @waiting_from(caller.name)
+      and caller.hand == @hand_of(caller.name)
+  }
+
+  prove every name: Text {
+    if @is_covered(name, others) {
+      any caller in callers { caller.name == name }
+    }
+  }
+
+  floods.report(callers, flood_size)
+}
+
+// Counts the waiting requests of each caller that has any request here, or is named in `others`.
+fn FairQueue.count_waiting(self, others: [Text]) -> Map<Text, Size> {
+  claim every name: Text { result.has(name) == @is_covered(name, others) }
+
+  claim every name: Text { (result.get(name) else 0) == @waiting_from(name) }
+
   var waiting = Map<Text, Size>()
-  for queue in @queues {
-    for entry in queue.waiting { waiting.get_or_insert(entry.caller, 0) += 1 }
+  for number, queue in @queues {
+    invariant every name: Text {
+      count = @queues[..number].sum(done => sent_by(name, done.waiting.items()))
+      (waiting.get(name) else 0) == count and waiting.has(name) == (count > 0)
+    }
+
+    for at, entry in queue.waiting {
+      invariant every name: Text {
+        count = @queues[..number].sum(done => sent_by(name, done.waiting.items()))
+          + sent_by(name, queue.waiting.items()[..at])
+        (waiting.get(name) else 0) == count and waiting.has(name) == (count > 0)
+      }
+
+      waiting.get_or_insert(entry.caller, 0) += 1
+    }
   }
 
   for _, run in @running { _ = waiting.get_or_insert(run.caller, 0) }
   for name in others { _ = waiting.get_or_insert(name, 0) }
-  callers = waiting.map((name, count) => Caller { name, waiting: count, hand: @hand_of(name) })
-  floods.report(callers, flood_size)
+  waiting
 }
 
 // A queue can be full of small requests and still be the lightest, so room is tested first.
@@ -511,4 +575,17 @@ spec fn FairQueue.is_next(self, queue: Int) -> Bool {
   @line(queue).size > 0 and every other in @queues {
     other.waiting.size == 0 or @queues[queue].exact_position() <= other.exact_position()
   }
+}
+
+spec fn sent_by<T: Owned>(caller: Str, line: [Waiting<T>]) -> Int {
+  line.count(entry => entry.caller == caller)
+}
+
+spec fn FairQueue.waiting_from(self, caller: Str) -> Int {
+  @queues.sum(queue => sent_by(caller, queue.waiting.items()))
+}
+
+// Whether a report knows of this caller.
+spec fn FairQueue.is_covered(self, caller: Text, others: [Text]) -> Bool {
+  @waiting_from(caller) > 0 or others.has(caller) or any _, run in @running { run.caller == caller }
 }

@@ -14,13 +14,17 @@ pub data Report {
 }
 
 pub fn report(callers: [Caller], flood_size: Int) -> Report {
-  spec flooders = callers.filter(caller => caller.waiting >= flood_size)
-
-  claim is_permutation(result.floods, flooders)
-  claim is_permutation(result.neighbors, neighbors_among(callers, flood_size, flooders))
+  claim is_permutation(result.floods, callers.filter(caller => caller.waiting >= flood_size))
+  claim is_permutation(result.neighbors, neighbors_among(callers, flood_size, result.floods))
   claim result.is_in_order()
+  claim every caller in callers {
+    if caller.waiting < flood_size and shares_a_queue(caller.hand, result.floods) {
+      result.neighbors.any(neighbor => neighbor.name == caller.name)
+    }
+  }
 
   var floods = callers.filter(caller => caller.waiting >= flood_size), flooded = Set<Size>()
+  floods.sort_by(flood => (-flood.waiting, flood.name[..]))
   for at, flood in floods {
     invariant every queue: Size { flooded.has(queue) == is_flooded(queue, floods[..at]) }
 
@@ -29,17 +33,16 @@ pub fn report(callers: [Caller], flood_size: Int) -> Report {
 
   var neighbors = List<Neighbor>()
   for at, caller in callers {
-    invariant neighbors == neighbors_among(callers[..at], flood_size, flooders)
+    invariant neighbors == neighbors_among(callers[..at], flood_size, floods)
 
     shared = caller.hand.filter(queue => flooded.has(queue))
-    prove shared == as_neighbor(caller, flooders).shared
+    prove shared == as_neighbor(caller.name, caller.hand, floods).shared
     if caller.waiting < flood_size and not shared.is_empty() {
       is_trapped = shared.size == caller.hand.size
       neighbors.push(Neighbor { name: caller.name, shared, is_trapped })
     }
   }
 
-  floods.sort_by(flood => (-flood.waiting, flood.name[..]))
   neighbors.sort_by(neighbor => (-neighbor.shared.size, neighbor.name[..]))
   Report { floods, neighbors }
 }
@@ -48,20 +51,19 @@ pub spec fn is_flooded(queue: Size, floods: [Caller]) -> Bool {
   any flood in floods { flood.hand.has(queue) }
 }
 
-pub spec fn as_neighbor(caller: Caller, floods: [Caller]) -> Neighbor {
-  Neighbor {
-    name: caller.name,
-    shared: caller.hand.filter(queue => is_flooded(queue, floods)),
-    is_trapped: caller.hand.all(queue => is_flooded(queue, floods)),
-  }
+pub spec fn shares_a_queue(hand: [Size], floods: [Caller]) -> Bool {
+  hand.any(queue => is_flooded(queue, floods))
+}
+
+pub spec fn as_neighbor(name: Text, hand: List<Size>, floods: [Caller]) -> Neighbor {
+  shared = hand.filter(queue => is_flooded(queue, floods))
+  Neighbor { name, shared, is_trapped: hand.all(queue => is_flooded(queue, floods)) }
 }
 
 pub spec fn neighbors_among(callers: [Caller], flood_size: Int, floods: [Caller]) -> [Neighbor] {
   callers
-    .filter(
-      caller => caller.waiting < flood_size and caller.hand.any(queue => is_flooded(queue, floods))
-    )
-    .map(caller => as_neighbor(caller, floods))
+    .filter(caller => caller.waiting < flood_size and shares_a_queue(caller.hand, floods))
+    .map(caller => as_neighbor(caller.name, caller.hand, floods))
 }
 
 pub spec fn Report.is_in_order(self) -> Bool {

@@ -122,6 +122,19 @@ pub port type FairQueue<T: Owned> {
     every number in 0..@queues.size { @queues[number].used == (old @queues)[number].used }
   }
 
+  // No queue falls below the level that it joined at, and `furthest` misses none that's ahead.
+  claim every queue in @queues {
+    queue.floor <= min(@level, queue.exact_position())
+      and queue.exact_settled() <= max(@level, @furthest)
+  }
+
+  // The level never goes back, and never rises past a queue that's waiting for its turn.
+  claim every pub method {
+    @level >= old @level and every queue in @queues {
+      queue.waiting.size == 0 or @level <= max(old @level, queue.exact_position())
+    }
+  }
+
   // A queue's tickets are issued and started in order, so none is in two places at once.
   claim every queue in @queues { queue.is_in_order() and queue.is_all_before(@events) }
   claim every ticket, _ in @running {
@@ -163,6 +176,19 @@ pub fn FairQueue.submit(edit self, caller: Str, take request: T, estimate: Work)
       before.line(result.queue)
         + [Waiting { serial: result.serial, caller, estimate, request: old request }],
     ) and @has_same_lines(before, except: result.queue)
+  }
+
+  // Only a queue that was empty skips, and only as far as the level.
+  claim @level == before.level
+  claim if succeeds {
+    (now, was) = (@queues[result.queue], before.queues[result.queue])
+    if was.waiting.size == 0 {
+      now.floor == @level
+        and now.exact_position() == max(was.exact_position(), @level)
+        and @skips_like(before, except: result.queue)
+    } else {
+      @skips_like(before, except: none)
+    }
   }
 
   chosen = @lightest_with_room(@hand_of(caller)) else fail Full { request }
@@ -207,6 +233,11 @@ pub fn FairQueue.dispatch(edit self) -> Started<T>? {
     identical(self, before)
   }
 
+  claim @skips_like(before, except: none)
+  claim if result is some(started) {
+    @level == max(before.level, before.queues[started.ticket.queue].exact_settled())
+  }
+
   if @running.size >= @limits.concurrency { return none }
   chosen = try @turns.first()
   edit queue = @queues[chosen]
@@ -246,6 +277,16 @@ pub fn FairQueue.finish(edit self, ticket: Ticket, used: Work) fails NotRunning 
     }
   }
 
+  // Only its own queue moves: by the correction, and no lower than its floor.
+  claim @skips_like(before, except: ticket.queue)
+  claim if succeeds {
+    (now, was) = (@queues[ticket.queue], before.queues[ticket.queue])
+    correction = max(used.micros(), 1) - before.running[ticket].estimate.micros()
+    now.floor == was.floor
+      and now.exact_position() == max(was.exact_position() + correction, was.floor)
+      and @is_level_after(before)
+  }
+
   run = @running.swap_remove(ticket) else fail NotRunning {}
   edit queue = @queues[ticket.queue]
   queue.running_work -= run.estimate.micros()
@@ -278,6 +319,9 @@ pub fn FairQueue.cancel(edit self, ticket: Ticket) -> T? {
   } else {
     identical(self, before)
   }
+
+  claim @skips_like(before, except: none)
+  claim if result is not none { @is_level_after(before) }
 
   edit queue = try @queues.get(ticket.queue)
   Waiting { request, .. } = queue.remove(try queue.find(ticket.serial))
@@ -435,7 +479,7 @@ fn Queue.remove(edit self, at: Size) -> Waiting<T> {
     @waiting[i].serial == before.waiting[if i < at { i } else { i + 1 }].serial
   }
 
-  claim @used == before.used and @running_work == before.running_work and @skipped == before.skipped
+  claim identical(self, Queue { ..before, waiting: @waiting, waiting_work: @waiting_work })
 
   entry = @waiting.remove(at)
   @waiting_work -= entry.estimate.micros()
@@ -545,6 +589,24 @@ spec fn Queue.is_all_after(self, serial: Int) -> Bool {
 }
 
 spec fn Queue.exact_position(self) -> Int { @used + @running_work + @skipped }
+
+spec fn Queue.exact_settled(self) -> Int { @used + @skipped }
+
+spec fn FairQueue.skips_like(self, before: FairQueue<T>, except: Int?) -> Bool {
+  every number in 0..@queues.size {
+    (now, was) = (@queues[number], before.queues[number])
+    number == except or (now.skipped == was.skipped and now.floor == was.floor)
+  }
+}
+
+// The level stays where it was, unless nothing is waiting or running. Then no queue is ahead of it.
+spec fn FairQueue.is_level_after(self, before: FairQueue<T>) -> Bool {
+  if @waiting == 0 and @running.size == 0 {
+    every queue in @queues { queue.exact_position() <= @level }
+  } else {
+    @level == before.level
+  }
+}
 
 spec fn Queue.is_placed_at(self, turn: Turn?) -> Bool {
   if turn is some(place) {

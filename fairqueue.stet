@@ -14,6 +14,8 @@ import ./floods
 import ./hand
 import ./turns { Turn, Turns }
 
+part shares
+
 pub type Report = floods.Report
 pub type Caller = floods.Caller
 pub type Neighbor = floods.Neighbor

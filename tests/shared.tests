@@ -1,4 +1,4 @@
-import fairqueue { FairQueue, Limits }
+import fairqueue { FairQueue, Limits, NotRunning }
 import tasks
 
 shared port Jobs = FairQueue<Int>
@@ -42,6 +42,10 @@ fn worker() {
     Outcomes.add(started.request)
     Jobs.finish(started.ticket, used) catch e { panic("{e}") }
     changed.wake_all()
+
+    // Another request may have taken its place by now, and a second finish mustn't end that one.
+    _ = tasks.sleep(100us)
+    expect Jobs.finish(started.ticket, used) fails NotRunning {}
   }
 }
 

@@ -1,7 +1,7 @@
 // Proves that no queue is starved, whatever calls are made. Nothing here runs in a user's program.
 part of fairqueue
 
-// Anything that a user can do to change a FairQueue.
+// Anything that a user can do to change a FairQueue. A new method that edits one needs a case here.
 internal type Call = submit(Text, Work) | dispatch | finish(Ticket, Work) | cancel(Ticket)
 
 // Makes the `earlier` calls on a new FairQueue, and then the `later` ones for as long as something

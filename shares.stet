@@ -25,6 +25,7 @@ internal fn lead_over_waiting_queue(
 
   var jobs = FairQueue<Int>.new(limits, secret)
   for call in earlier {
+    // A new FairQueue is balanced, and every call keeps it so.
     invariant jobs.limits == limits and jobs.is_balanced(longest)
 
     _ = make_call(edit jobs, call, longest)
@@ -37,9 +38,14 @@ internal fn lead_over_waiting_queue(
   for call in later {
     invariant jobs.limits == limits and jobs.is_balanced(longest) and jobs.level >= start
     invariant ours >= 0 and theirs - ours <= 4 * round
+
+    // `mine` began at most a round ahead, and only its own work takes it further.
     invariant jobs.queues[mine].waiting.size == 0
       or (jobs.queues[mine].floor <= start
         and jobs.queues[mine].exact_settled() <= start + round + ours)
+
+    // `other` pays for all of its work, from at most a round behind. Until a request joins it, it
+    // can only finish what it had started.
     invariant jobs.queues[other].exact_settled() >= start - round + theirs
       or (jobs.queues[other].waiting.size == 0
         and theirs + most_in(jobs.running, other, longest) <= round)
@@ -71,6 +77,7 @@ fn make_call(edit jobs: FairQueue<Int>, call: Call, longest: Work) -> (Size, Mic
   none
 }
 
+// Each kind of call has a function of its own, which keeps the proofs small.
 fn try_submit(edit jobs: FairQueue<Int>, caller: Str, estimate: Work, longest: Work) {
   proved require jobs.is_balanced(longest) and estimate <= longest
   claim jobs.is_balanced(longest) and jobs.follows_fairly(old jobs, none, longest)
@@ -83,7 +90,6 @@ fn try_dispatch(edit jobs: FairQueue<Int>, longest: Work) {
   proved require jobs.is_balanced(longest)
   claim jobs.is_balanced(longest) and jobs.follows_fairly(old jobs, none, longest)
 
-  proof all_within_a_round(jobs, longest)
   spec before = jobs
   started = jobs.dispatch() else return
   prove jobs.has_estimates_within(longest)

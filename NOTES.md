@@ -7,7 +7,7 @@
 
 ## Rules that must always hold
 1. My request is refused only when every queue in my hand is full. Otherwise it joins the lightest one that has room.
-2. My hand is the same every time, and never has the same queue twice. It depends on the secret, so nobody who lacks that can pick a name that shares it.
+2. My hand is the same every time, and never has the same queue twice. It depends on the secret, so nobody who lacks that can tell in advance which names share it.
 3. Once my request has finished, its queue has been charged exactly the work that it really used, and no other queue has paid for it.
 4. No more requests run at once than the limit, and none waits while there's a place for it to run.
 5. My accepted request is never lost and never started twice.

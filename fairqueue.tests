@@ -194,6 +194,17 @@ test "an empty queue that's far ahead is heavier than one with a little waiting"
   expect jobs.submit("bo", "quick", 1ms).queue != slow.queue
 }
 
+test "a neighbor goes around a flood whose estimates are all zero" {
+  var jobs = make(Limits { concurrency: 1 })
+  add(edit jobs, "flood", 290, 0s)
+  flooded = jobs.hand_of("flood")
+  for n in 0..1000 {
+    ticket = jobs.submit("caller {n}", "hello", 0s)
+    expect not flooded.has(ticket.queue)
+    _ = jobs.cancel(ticket)
+  }
+}
+
 test "canceling gives a request back, makes room and costs nothing" {
   var jobs = make(Limits { concurrency: 1, hand_size: 1, queue_length: 5 })
   tickets = List.filled_by(5, n => jobs.submit("ann", "{n}", 1ms))

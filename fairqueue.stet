@@ -180,6 +180,14 @@ pub fn FairQueue.submit(edit self, caller: Str, take request: T, estimate: Work)
     ) and @has_same_lines(before, except: result.queue)
   }
 
+  // Whatever the estimates, nobody is put behind others while an empty queue is no further ahead.
+  claim if succeeds and before.line(result.queue).size > 0 {
+    every other in dealt {
+      before.line(other).size > 0
+        or before.queues[other].exact_position() > before.queues[result.queue].exact_position()
+    }
+  }
+
   // Only a queue that was empty skips, and only as far as the level.
   claim @level == before.level
   claim if succeeds {

@@ -21,6 +21,7 @@
 - A queue that was kept waiting by an estimate that proves too high gets those turns back.
 - A queue that's ahead stays ahead even if it empties. But once nothing at all is waiting or running, every queue starts even again.
 - A request that reports no work is charged none, but its queue skips a microsecond, so that such requests can't keep the turn forever.
+- A waiting request weighs at least a microsecond, even if its estimate is zero.
 - A canceled request costs its queue nothing.
 - A report lists floods by most waiting, and neighbors by most queues shared, and then each by name. A flood is never listed as a neighbor.
 - Callers' names are compared byte for byte.

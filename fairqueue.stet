@@ -77,7 +77,7 @@ type Queue<T: Owned> {
   floor: Micros = 0,    // The level when a request last found it empty.
   since: Int = 0,       // The event at which it began to wait for its next turn.
 }
-  claim @waiting_work == @waiting.items().sum(entry => entry.estimate.micros())
+  claim @waiting_work == @waiting.items().sum(entry => max(entry.estimate.micros(), 1))
 
 // One task can own this, or several can share it through a port, as in
 // `shared port Jobs = FairQueue<Job>`. No method waits or reads a clock.
@@ -474,8 +474,11 @@ fn FairQueue.level_if_idle(edit self) {
 
 fn Queue.skip_to_floor(edit self) { @skipped = plus(@skipped, excess(@floor, @position())) }
 
+// A backlog is heavier than an empty queue, even if every estimate in it is zero.
+fn Waiting.weight(self) -> Int { max(@estimate.micros(), 1) }
+
 fn Queue.push(edit self, take entry: Waiting<T>) {
-  @waiting_work += entry.estimate.micros()
+  @waiting_work += entry.weight()
   @waiting.push_back(entry)
 }
 
@@ -492,7 +495,7 @@ fn Queue.remove(edit self, at: Size) -> Waiting<T> {
   claim identical(self, Queue { ..before, waiting: @waiting, waiting_work: @waiting_work })
 
   entry = @waiting.remove(at)
-  @waiting_work -= entry.estimate.micros()
+  @waiting_work -= entry.weight()
   entry
 }
 

@@ -32,7 +32,8 @@ fn Model.charged(self, queue: Int) -> Int {
 fn Model.lead(self, queue: Int) -> Int { @charged(queue) + @skipped[queue] - @level }
 
 fn Model.load(self, queue: Int) -> Int {
-  max(@lead(queue), 0) + @total(queue, r => if r.stage is :waiting { r.estimate } else { 0 })
+  max(@lead(queue), 0)
+    + @total(queue, r => if r.stage is :waiting { max(r.estimate, 1) } else { 0 })
 }
 
 fn Model.count(self, stage: Stage) -> Int { @requests.count(request => request.stage == stage) }

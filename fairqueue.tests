@@ -139,6 +139,32 @@ test "a queue can't save up turns behind the estimate of a request that's still 
   expect jobs.usage(slow.queue).charged == 4000
 }
 
+test "a queue doesn't pay twice for work that was estimated too low" {
+  var jobs = apart(2)
+  add(edit jobs, "ann", 1, each(1h, 100ms, 1ms, 0s))
+  slow = start(edit jobs).ticket
+  add(edit jobs, "bo", 200, 1ms)
+  _ = serve(edit jobs, 100, _ => 1ms)
+  add(edit jobs, "ann", 9, 1ms)
+  jobs.finish(slow, 100ms)
+
+  // Each has now used 100 ms.
+  expect serve(edit jobs, 4, _ => 1ms) == "bo ann bo ann"
+}
+
+test "a queue pays for the work that it does while a high estimate is still running" {
+  var jobs = apart(2)
+  add(edit jobs, "ann", 1, each(1ms, 1h))
+  slow = start(edit jobs).ticket
+  add(edit jobs, "bo", 100, 1ms)
+  _ = serve(edit jobs, 100, _ => 1ms)
+  add(edit jobs, "ann", 9, 4ms)
+  _ = serve(edit jobs, 1, _ => 4ms)
+  add(edit jobs, "bo", 9, 1ms)
+  jobs.finish(slow, 1ms)
+  expect serve(edit jobs, 4, _ => 1ms) == "bo bo bo ann"
+}
+
 test "a queue that was kept waiting by its own high estimate gets those turns back" {
   var jobs = apart(2)
   add(edit jobs, "ann", 9, 1h)

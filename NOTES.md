@@ -17,7 +17,8 @@
 ## Other rules
 - A queue is full when `queue_length` requests are waiting in it. Running ones don't count, and a request needs room to wait even if it could start at once.
 - Of equally light queues, a request joins the first in its hand. Of queues with equal positions, the one that has waited longest for its turn goes first.
-- An empty queue can't save up turns. When a request joins it, it skips ahead to the level that the turns have reached, which leaves out estimates. No later correction of an estimate takes it back below that level. Skipping never changes its charge.
+- An empty queue can't save up turns. When a request joins it, it skips ahead to the level that the turns have reached, which leaves out estimates. Skipping never changes its charge.
+- A request's work counts from where its queue stood when it started. So once it has finished, its estimate has no part in the queue's position, even if the queue has skipped since.
 - A queue that was kept waiting by an estimate that proves too high gets those turns back.
 - A queue that's ahead stays ahead even if it empties. But once nothing at all is waiting or running, every queue starts even again.
 - A request that reports no work is charged none, but its queue skips a microsecond, so that such requests can't keep the turn forever.

@@ -10,6 +10,7 @@ pub module
 // A panic in a shared value ends the whole program, so each index has to be proved.
 must only panic explicitly
 
+import ./account { Account, Running }
 import ./floods
 import ./hand
 import ./turns { Turn, Turns }
@@ -64,18 +65,12 @@ NotRunning is Shown {
 
 type Waiting<T: Owned> { serial: Int, caller: Text, estimate: Work, request: T }
 
-type Running { caller: Text, estimate: Work }
-
-// A queue's position is the work that it has been charged, plus what it has skipped. Of the queues
-// in which something is waiting, the one with the lowest position goes next.
+// Of the queues in which something is waiting, the one with the lowest position goes next.
 type Queue<T: Owned> {
   waiting: Deque<Waiting<T>> = Deque(),
   waiting_work: Micros = 0,
-  running_work: Micros = 0,
-  used: Micros = 0,
-  skipped: Micros = 0,  // Turns that it had no use for, and can't save for later.
-  floor: Micros = 0,    // The level when a request last found it empty.
-  since: Int = 0,       // The event at which it began to wait for its next turn.
+  account: Account = Account.new(),
+  since: Int = 0,  // The event at which it began to wait for its next turn.
 }
   claim @waiting_work == @waiting.items().sum(entry => max(entry.estimate.micros(), 1))
 
@@ -86,20 +81,17 @@ pub port type FairQueue<T: Owned> {
   key: hand.HashKey,
   queues: List<Queue<T>>,
   turns: Turns,  // Has just the queues in which something is waiting.
-  running: Map<Ticket, Running> = Map(),
+  running: Size = 0,
   waiting: Size = 0,
   level: Micros = 0,     // The position that the turns have reached. It never goes back.
   furthest: Micros = 0,  // The highest settled position that any queue has had after a finish.
   events: Int = 0,       // Counts the requests accepted and the requests started.
 } where queues.size == limits.queues and turns.size == limits.queues
-  claim @running.size <= @limits.concurrency
+  claim @running <= @limits.concurrency
+  claim @running == @queues.sum(queue => queue.account.running.size)
   claim every queue in @queues { queue.waiting.size <= @limits.queue_length }
   claim @waiting == @queues.sum(queue => queue.waiting.size)
   claim every number, queue in @queues { queue.is_placed_at(@turns.turn_of(number)) }
-
-  // What a queue has been charged beyond `used` is just the estimates of what's running now.
-  claim every ticket, _ in @running { ticket.queue < @queues.size }
-  claim every number, queue in @queues { queue.running_work == estimates_in(@running, number) }
 
   // A caller's hand never changes.
   claim every pub method { @deals_like(old self) }
@@ -121,34 +113,33 @@ pub port type FairQueue<T: Owned> {
 
   // Nothing but a finish changes what a queue has used.
   claim every pub method except [finish] {
-    every number in 0..@queues.size { @queues[number].used == (old @queues)[number].used }
+    every number in 0..@queues.size {
+      @queues[number].account.used == (old @queues)[number].account.used
+    }
   }
 
-  // No queue falls below the level that it joined at, and `furthest` misses none that's ahead.
-  claim every queue in @queues {
-    queue.floor <= min(@level, queue.exact_position())
-      and queue.exact_settled() <= max(@level, @furthest)
-  }
+  // `furthest` misses no queue that's ahead.
+  claim every queue in @queues { queue.account.settled <= max(@level, @furthest) }
 
   // The level never goes back, and never rises past a queue that's waiting for its turn.
   claim every pub method {
     @level >= old @level and every queue in @queues {
-      queue.waiting.size == 0 or @level <= max(old @level, queue.exact_position())
+      queue.waiting.size == 0 or @level <= max(old @level, queue.account.position)
     }
   }
 
   // A queue's tickets are issued and started in order, so none is in two places at once.
   claim every queue in @queues { queue.is_in_order() and queue.is_all_before(@events) }
-  claim every ticket, _ in @running {
-    ticket.serial < @events and @queues[ticket.queue].is_all_after(ticket.serial)
-  }
+  claim every queue in @queues { queue.has_started_in_order(@events) }
 
 // Callers that don't know `secret` can't choose whose queues they share, so pass something like
 // `Random.bytes(16)`. The same secret and limits always deal the same hands.
 pub fn FairQueue.new(limits: Limits, secret: [u8]) -> FairQueue<T> {
   claim result.limits == limits and result.key == hand.key_from(secret)
-  claim result.waiting == 0 and result.running.size == 0
-  claim every queue in result.queues { queue.used == 0 }
+  claim result.waiting == 0 and result.running == 0
+  claim every queue in result.queues {
+    queue.account.used == 0 and queue.account.position == result.level
+  }
 
   queues = List.filled_by(limits.queues, _ => Queue<T> {})
   FairQueue { limits, key: hand.key_from(secret), queues, turns: Turns.new(limits.queues) }
@@ -171,7 +162,6 @@ pub fn FairQueue.submit(edit self, caller: Str, take request: T, estimate: Work)
   claim fails == every queue in dealt { before.is_full(queue) }
   claim if fails { identical(self, before) }
   claim if succeeds { is_lightest(before, dealt, result.queue) }
-  claim identical(@running, before.running)
   claim if succeeds {
     identical(
       @line(result.queue),
@@ -184,7 +174,7 @@ pub fn FairQueue.submit(edit self, caller: Str, take request: T, estimate: Work)
   claim if succeeds and before.line(result.queue).size > 0 {
     every other in dealt {
       before.line(other).size > 0
-        or before.queues[other].exact_position() > before.queues[result.queue].exact_position()
+        or before.queues[other].account.position > before.queues[result.queue].account.position
     }
   }
 
@@ -193,11 +183,10 @@ pub fn FairQueue.submit(edit self, caller: Str, take request: T, estimate: Work)
   claim if succeeds {
     (now, was) = (@queues[result.queue], before.queues[result.queue])
     if was.waiting.size == 0 {
-      now.floor == @level
-        and now.exact_position() == max(was.exact_position(), @level)
-        and @skips_like(before, except: result.queue)
+      now.account.is_after_skip(was.account, @level)
+        and @has_same_accounts(before, except: result.queue)
     } else {
-      @skips_like(before, except: none)
+      @has_same_accounts(before, except: none)
     }
   }
 
@@ -209,8 +198,7 @@ pub fn FairQueue.submit(edit self, caller: Str, take request: T, estimate: Work)
   edit queue = @queues[chosen]
   queue.push(Waiting { serial: ticket.serial, caller, estimate, request })
   if queue.waiting.size == 1 {
-    queue.floor = @level
-    queue.skip_to_floor()
+    queue.account.skip_to(@level)
     queue.since = ticket.serial
     @turns.set(chosen, queue.turn(chosen))
   }
@@ -224,7 +212,7 @@ pub fn FairQueue.dispatch(edit self) -> Started<T>? {
   spec before = old self
 
   claim (result is none)
-    == (before.running.size == @limits.concurrency
+    == (before.running == @limits.concurrency
       or every queue in before.queues { queue.waiting.size == 0 })
   claim if result is some(started) {
     ticket = started.ticket
@@ -234,38 +222,35 @@ pub fn FairQueue.dispatch(edit self) -> Started<T>? {
       and identical(started.request, oldest.request)
       and identical(@line(ticket.queue), before.line(ticket.queue).without(0))
       and @has_same_lines(before, except: ticket.queue)
-      and not before.running.has(ticket)
-      and @running.get(ticket) == Running { caller: oldest.caller, estimate: oldest.estimate }
-      and every other: Ticket {
-        other == ticket or @running.get(other) == before.running.get(other)
-      }
+      and not before.is_running(ticket)
   } else {
     identical(self, before)
   }
 
-  claim @skips_like(before, except: none)
   claim if result is some(started) {
-    @level == max(before.level, before.queues[started.ticket.queue].exact_settled())
+    chosen = started.ticket.queue
+    (was, oldest) = (before.queues[chosen].account, before.line(chosen)[0])
+    run = Running { serial: oldest.serial, caller: oldest.caller, estimate: oldest.estimate }
+    @queues[chosen].account.is_after_start(was, run)
+      and @has_same_accounts(before, except: chosen)
+      and @level == max(before.level, was.settled)
   }
 
-  if @running.size >= @limits.concurrency { return none }
+  if @running >= @limits.concurrency { return none }
   chosen = try @turns.first()
   edit queue = @queues[chosen]
   Waiting { serial, caller, estimate, request } = queue.remove(0)
 
   // Estimates are left out of the level. If one were too high, a newcomer would be put behind work
   // that's never done, and would stay there when the estimate was corrected.
-  @level = max(@level, queue.settled_position())
-  queue.running_work += estimate.micros()
+  @level = max(@level, queue.account.settled)
+  queue.account.start(Running { serial, caller, estimate })
   queue.since = @events
   @events += 1
   @waiting -= 1
+  @running += 1
   @turns.set(chosen, queue.turn(chosen))
-
-  ticket = Ticket { queue: chosen, serial }
-  prove not @running.has(ticket)
-  @running[ticket] = Running { caller, estimate }
-  Started { ticket, request }
+  Started { ticket: Ticket { queue: chosen, serial }, request }
 }
 
 // Makes room for another request to run, and charges this one's queue `used` in place of the
@@ -273,42 +258,34 @@ pub fn FairQueue.dispatch(edit self) -> Started<T>? {
 pub fn FairQueue.finish(edit self, ticket: Ticket, used: Work) fails NotRunning {
   spec before = old self
 
-  claim fails == not before.running.has(ticket)
+  claim fails == not before.is_running(ticket)
   claim if fails { identical(self, before) }
-  claim not @running.has(ticket) and @has_same_lines(before, except: none)
-  claim every other: Ticket {
-    other == ticket or @running.get(other) == before.running.get(other)
-  }
-
+  claim not @is_running(ticket) and @has_same_lines(before, except: none)
   claim if succeeds {
     every number in 0..@queues.size {
-      @queues[number].used
-        == before.queues[number].used + if number == ticket.queue { used.micros() } else { 0 }
+      @queues[number].account.used
+        == before.queues[number].account.used
+          + if number == ticket.queue { used.micros() } else { 0 }
     }
   }
 
-  // Only its own queue moves: by the correction, and no lower than its floor.
-  claim @skips_like(before, except: ticket.queue)
+  // Only this request ends, and only its own queue moves.
+  claim @has_same_accounts(before, except: ticket.queue)
   claim if succeeds {
-    (now, was) = (@queues[ticket.queue], before.queues[ticket.queue])
-    correction = max(used.micros(), 1) - before.running[ticket].estimate.micros()
-    now.floor == was.floor
-      and now.exact_position() == max(was.exact_position() + correction, was.floor)
-      and @is_level_after(before)
+    (now, was) = (@queues[ticket.queue].account, before.queues[ticket.queue].account)
+    any at, run in was.running {
+      run.serial == ticket.serial and now.is_after_finish(was, at, used)
+    }
   }
 
-  run = @running.swap_remove(ticket) else fail NotRunning {}
-  edit queue = @queues[ticket.queue]
-  queue.running_work -= run.estimate.micros()
-  queue.used += used.micros()
+  claim if succeeds { @is_level_after(before) }
 
-  // Requests that are too quick to measure would otherwise keep the turn forever.
-  if used == 0s { queue.skipped += 1 }
-
-  // An estimate that was too high may have hidden how far the queue fell behind while it was empty.
-  queue.skip_to_floor()
+  edit queue = @queues.get(ticket.queue) else fail NotRunning {}
+  at = queue.account.running.find_where(run => run.serial == ticket.serial) else fail NotRunning {}
+  queue.account.finish(at, used)
+  @running -= 1
   @turns.set(ticket.queue, queue.turn(ticket.queue))
-  @furthest = max(@furthest, queue.settled_position())
+  @furthest = max(@furthest, queue.account.settled)
   @level_if_idle()
 }
 
@@ -319,7 +296,7 @@ pub fn FairQueue.cancel(edit self, ticket: Ticket) -> T? {
   spec line = before.line(ticket.queue)
 
   claim (result is none) == every entry in line { entry.serial != ticket.serial }
-  claim identical(@running, before.running) and @has_same_lines(before, except: ticket.queue)
+  claim @has_same_accounts(before, except: none) and @has_same_lines(before, except: ticket.queue)
   claim if result is some(request) {
     any at in 0..line.size {
       line[at].serial == ticket.serial
@@ -330,7 +307,6 @@ pub fn FairQueue.cancel(edit self, ticket: Ticket) -> T? {
     identical(self, before)
   }
 
-  claim @skips_like(before, except: none)
   claim if result is not none { @is_level_after(before) }
 
   edit queue = try @queues.get(ticket.queue)
@@ -349,15 +325,16 @@ pub fn FairQueue.waiting_count(self) -> Size {
 }
 
 pub fn FairQueue.running_count(self) -> Size {
-  claim result == @running.size and result <= @limits.concurrency
+  claim result == @queues.sum(queue => queue.account.running.size)
+  claim result <= @limits.concurrency
 
-  @running.size
+  @running
 }
 
 pub fn FairQueue.usage(self, queue: Size) -> Usage {
   require queue < @limits.queues
-  claim result.waiting == @line(queue).size and result.used == @queues[queue].used
-  claim result.charged == result.used + estimates_in(@running, queue)
+  claim result.waiting == @line(queue).size and result.used == @queues[queue].account.used
+  claim result.charged == result.used + @runs(queue).sum(run => run.estimate.micros())
 
   @queues[queue].usage()
 }
@@ -438,7 +415,10 @@ fn FairQueue.count_waiting(self, others: [Text]) -> Map<Text, Size> {
     }
   }
 
-  for _, run in @running { _ = waiting.get_or_insert(run.caller, 0) }
+  for queue in @queues {
+    for run in queue.account.running { _ = waiting.get_or_insert(run.caller, 0) }
+  }
+
   for name in others { _ = waiting.get_or_insert(name, 0) }
   waiting
 }
@@ -464,15 +444,13 @@ fn FairQueue.lightest_with_room(self, dealt: [Size]) -> Size? {
 fn FairQueue.load(self, queue: Size) -> Micros {
   require queue < @queues.size
 
-  plus(excess(@queues[queue].position(), @level), @queues[queue].waiting_work)
+  plus(excess(@queues[queue].account.position, @level), @queues[queue].waiting_work)
 }
 
 // Once nothing is waiting or running, no queue is owed a turn, so they all start even again.
 fn FairQueue.level_if_idle(edit self) {
-  if @waiting == 0 and @running.size == 0 { @level = max(@level, @furthest) }
+  if @waiting == 0 and @running == 0 { @level = max(@level, @furthest) }
 }
-
-fn Queue.skip_to_floor(edit self) { @skipped = plus(@skipped, excess(@floor, @position())) }
 
 // A backlog is heavier than an empty queue, even if every estimate in it is zero.
 fn Waiting.weight(self) -> Int { max(@estimate.micros(), 1) }
@@ -524,21 +502,19 @@ fn Queue.find(self, serial: Int) -> Size? {
 }
 
 fn Queue.usage(self) -> Usage {
-  Usage { waiting: @waiting.size, used: @used, charged: @charged() }
+  charged = plus(@account.used, @account.running_work)
+  Usage { waiting: @waiting.size, used: @account.used, charged }
 }
-
-fn Queue.charged(self) -> Micros { plus(@used, @running_work) }
-
-fn Queue.position(self) -> Micros { plus(@charged(), @skipped) }
-
-// The position without any estimates, which no correction can lower.
-fn Queue.settled_position(self) -> Micros { plus(@used, @skipped) }
 
 fn Queue.turn(self, number: Size) -> Turn? {
-  if @waiting.is_empty() { none } else { Turn { queue: number, work: @position(), since: @since } }
+  if @waiting.is_empty() {
+    none
+  } else {
+    Turn { queue: number, work: @account.position, since: @since }
+  }
 }
 
-fn plus(a: Micros, b: Micros) -> Micros { a.checked_add(b) else total_is_too_large() }
+internal fn plus(a: Micros, b: Micros) -> Micros { a.checked_add(b) else total_is_too_large() }
 
 fn excess(a: Micros, b: Micros) -> Micros {
   if a <= b { 0 } else { a.checked_sub(b) else total_is_too_large() }
@@ -568,21 +544,13 @@ pub spec fn FairQueue.deals_like(self, other: FairQueue<T>) -> Bool {
   @key == other.key and @limits == other.limits
 }
 
-spec fn estimates_in(running: Map<Ticket, Running>, queue: Int) -> Int {
-  running.entry_list()
-    .sum(entry => if entry.key.queue == queue { entry.value.estimate.micros() } else { 0 })
-}
-
-// Whether the two differ only in their waiting requests and in some numbers.
+// Whether the two differ only in their requests and in some numbers.
 spec fn Queue.has_nothing_new(self, before: Queue<T>) -> Bool {
   identical(self, Queue {
     ..before,
     waiting: @waiting,
     waiting_work: @waiting_work,
-    running_work: @running_work,
-    used: @used,
-    skipped: @skipped,
-    floor: @floor,
+    account: @account,
     since: @since,
   })
 }
@@ -601,21 +569,25 @@ spec fn Queue.is_all_after(self, serial: Int) -> Bool {
   every i in 0..@waiting.size { serial < @waiting[i].serial }
 }
 
-spec fn Queue.exact_position(self) -> Int { @used + @running_work + @skipped }
+// Whether the running requests are in order, and older than `serial` and any that's waiting.
+spec fn Queue.has_started_in_order(self, serial: Int) -> Bool {
+  every i, run in @account.running {
+    run.serial < serial
+      and @is_all_after(run.serial)
+      and every j in 0..i { @account.running[j].serial < run.serial }
+  }
+}
 
-spec fn Queue.exact_settled(self) -> Int { @used + @skipped }
-
-spec fn FairQueue.skips_like(self, before: FairQueue<T>, except: Int?) -> Bool {
+spec fn FairQueue.has_same_accounts(self, before: FairQueue<T>, except: Int?) -> Bool {
   every number in 0..@queues.size {
-    (now, was) = (@queues[number], before.queues[number])
-    number == except or (now.skipped == was.skipped and now.floor == was.floor)
+    number == except or identical(@queues[number].account, before.queues[number].account)
   }
 }
 
 // The level stays where it was, unless nothing is waiting or running. Then no queue is ahead of it.
 spec fn FairQueue.is_level_after(self, before: FairQueue<T>) -> Bool {
-  if @waiting == 0 and @running.size == 0 {
-    every queue in @queues { queue.exact_position() <= @level }
+  if @waiting == 0 and @running == 0 {
+    every queue in @queues { queue.account.position <= @level }
   } else {
     @level == before.level
   }
@@ -623,7 +595,7 @@ spec fn FairQueue.is_level_after(self, before: FairQueue<T>) -> Bool {
 
 spec fn Queue.is_placed_at(self, turn: Turn?) -> Bool {
   if turn is some(place) {
-    @waiting.size > 0 and place.work == @exact_position()
+    @waiting.size > 0 and place.work == @account.position
   } else {
     @waiting.size == 0
   }
@@ -631,12 +603,21 @@ spec fn Queue.is_placed_at(self, turn: Turn?) -> Bool {
 
 spec fn FairQueue.exact_load(self, queue: Int) -> Int {
   if not 0 <= queue < @queues.size { return 0 }
-  max(@queues[queue].exact_position() - @level, 0) + @queues[queue].waiting_work
+  max(@queues[queue].account.position - @level, 0) + @queues[queue].waiting_work
 }
 
 // The requests that are waiting in a queue, oldest first.
 spec fn FairQueue.line(self, queue: Int) -> [Waiting<T>] {
   if 0 <= queue < @queues.size { @queues[queue].waiting.items() } else { [] }
+}
+
+// The requests of a queue that are running, oldest first.
+spec fn FairQueue.runs(self, queue: Int) -> [Running] {
+  if 0 <= queue < @queues.size { @queues[queue].account.running } else { [] }
+}
+
+spec fn FairQueue.is_running(self, ticket: Ticket) -> Bool {
+  any run in @runs(ticket.queue) { run.serial == ticket.serial }
 }
 
 spec fn FairQueue.has_same_lines(self, before: FairQueue<T>, except: Int?) -> Bool {
@@ -648,7 +629,7 @@ spec fn FairQueue.has_same_lines(self, before: FairQueue<T>, except: Int?) -> Bo
 // Whether something is waiting in this queue, and in none whose position is lower.
 spec fn FairQueue.is_next(self, queue: Int) -> Bool {
   @line(queue).size > 0 and every other in @queues {
-    other.waiting.size == 0 or @queues[queue].exact_position() <= other.exact_position()
+    other.waiting.size == 0 or @queues[queue].account.position <= other.account.position
   }
 }
 
@@ -662,5 +643,7 @@ spec fn FairQueue.waiting_from(self, caller: Str) -> Int {
 
 // Whether a report knows of this caller.
 spec fn FairQueue.is_covered(self, caller: Text, others: [Text]) -> Bool {
-  @waiting_from(caller) > 0 or others.has(caller) or any _, run in @running { run.caller == caller }
+  @waiting_from(caller) > 0 or others.has(caller) or any queue in @queues {
+    any run in queue.account.running { run.caller == caller }
+  }
 }

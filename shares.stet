@@ -32,8 +32,6 @@ internal fn lead_over_waiting_queue(
   }
 
   spec start = jobs.level
-  proof within_a_round(jobs, other, longest)
-  proof within_a_round(jobs, mine, longest)
   var ours: Micros = 0, theirs: Micros = 0
   for call in later {
     invariant jobs.limits == limits and jobs.is_balanced(longest) and jobs.level >= start
@@ -41,22 +39,19 @@ internal fn lead_over_waiting_queue(
 
     // `mine` began at most a round ahead, and only its own work takes it further.
     invariant jobs.queues[mine].waiting.size == 0
-      or (jobs.queues[mine].floor <= start
-        and jobs.queues[mine].exact_settled() <= start + round + ours)
+      or jobs.queues[mine].account.settled <= start + round + ours
 
     // `other` pays for all of its work, from at most a round behind. Until a request joins it, it
     // can only finish what it had started.
-    invariant jobs.queues[other].exact_settled() >= start - round + theirs
+    invariant paid(jobs.queues[other].account, longest) >= start - round + theirs
       or (jobs.queues[other].waiting.size == 0
-        and theirs + most_in(jobs.running, other, longest) <= round)
+        and theirs + most_in(jobs.queues[other].account, longest) <= round)
 
     if jobs.usage(mine).waiting == 0 { break }
     if make_call(edit jobs, call, longest) is some((queue, work)) {
       if queue == mine { ours = plus(ours, work) }
       if queue == other { theirs = plus(theirs, work) }
     }
-
-    proof within_a_round(jobs, other, longest)
   }
 
   theirs.checked_sub(ours) else total_is_too_large()
@@ -82,7 +77,6 @@ fn try_submit(edit jobs: FairQueue<Int>, caller: Str, estimate: Work, longest: W
   proved require jobs.is_balanced(longest) and estimate <= longest
   claim jobs.is_balanced(longest) and jobs.follows_fairly(old jobs, none, longest)
 
-  proof all_within_a_round(jobs, longest)
   _ = jobs.submit(caller, 0, estimate) catch _ {}
 }
 
@@ -90,14 +84,7 @@ fn try_dispatch(edit jobs: FairQueue<Int>, longest: Work) {
   proved require jobs.is_balanced(longest)
   claim jobs.is_balanced(longest) and jobs.follows_fairly(old jobs, none, longest)
 
-  spec before = jobs
-  started = jobs.dispatch() else return
-  prove jobs.has_estimates_within(longest)
-  proof all_within_a_round(jobs, longest)
-  prove every number in 0..jobs.queues.size {
-    number == started.ticket.queue
-      or most_in(jobs.running, number, longest) == most_in(before.running, number, longest)
-  }
+  _ = jobs.dispatch()
 }
 
 fn try_finish(
@@ -109,17 +96,7 @@ fn try_finish(
   proved require jobs.is_balanced(longest) and used <= longest and longest > 0s
   claim jobs.is_balanced(longest) and jobs.follows_fairly(old jobs, result, longest)
 
-  proof all_within_a_round(jobs, longest)
-  spec before = jobs
   jobs.finish(ticket, used) catch _ { return none }
-  prove jobs.has_estimates_within(longest)
-  proof all_within_a_round(jobs, longest)
-  prove every number in 0..jobs.queues.size {
-    most_in(jobs.running, number, longest)
-      == most_in(before.running, number, longest)
-        - if number == ticket.queue { longest.micros() } else { 0 }
-  }
-
   (ticket.queue, max(used.micros(), 1))
 }
 
@@ -141,12 +118,12 @@ spec fn FairQueue.follows_fairly(
     (now, was) = (@queues[number], before.queues[number])
     work = if finished is some((queue, amount)) and queue == number { amount } else { 0 }
     work >= 0
-      and now.exact_settled() >= was.exact_settled() + work
+      and paid(now.account, longest) >= paid(was.account, longest) + work
       and if was.waiting.size > 0 {
-        now.floor == was.floor and now.exact_settled() <= max(was.exact_settled() + work, was.floor)
+        now.account.settled <= was.account.settled + work
       } else {
-        most_in(@running, number, longest) + work <= most_in(before.running, number, longest)
-          and (now.waiting.size == 0 or now.exact_position() >= before.level)
+        most_in(now.account, longest) + work <= most_in(was.account, longest)
+          and (now.waiting.size == 0 or now.account.position >= before.level)
       }
   }
 }
@@ -162,37 +139,30 @@ internal spec fn Call.is_within(self, longest: Work) -> Bool {
 // and none that's waiting is more than a round behind it.
 spec fn FairQueue.is_balanced(self, longest: Work) -> Bool {
   round = @limits.concurrency * longest.micros()
-  @has_estimates_within(longest) and every number, queue in @queues {
-    queue.exact_settled() + most_in(@running, number, longest) <= @level + round
-      and (queue.waiting.size == 0 or @level <= queue.exact_settled() + round)
+  @has_estimates_within(longest) and every queue in @queues {
+    queue.account.settled + most_in(queue.account, longest) <= @level + round
+      and (queue.waiting.size == 0 or @level <= paid(queue.account, longest) + round)
   }
 }
 
 spec fn FairQueue.has_estimates_within(self, longest: Work) -> Bool {
-  every _, run in @running { run.estimate <= longest } and every number in 0..@queues.size {
-    every entry in @line(number) { entry.estimate <= longest }
+  every number in 0..@queues.size {
+    every run in @runs(number) { run.estimate <= longest }
+      and every entry in @line(number) { entry.estimate <= longest }
   }
 }
 
 // The most that a queue's running requests can turn out to use.
-spec fn most_in(running: Map<Ticket, Running>, queue: Int, longest: Work) -> Int {
-  running.entry_list().sum(entry => if entry.key.queue == queue { longest.micros() } else { 0 })
+spec fn most_in(account: Account, longest: Work) -> Int { account.running.size * longest.micros() }
+
+// A position that all the work which a queue has yet to finish will come on top of. That's lower
+// than the settled one, since running requests may use up turns that it seemed to have skipped.
+spec fn paid(account: Account, longest: Work) -> Int {
+  highest_start(account.bases + [account.settled], longest)
 }
 
-proof fn all_within_a_round(jobs: FairQueue<Int>, longest: Work) {
-  require jobs.has_estimates_within(longest)
-  claim every number in 0..jobs.queues.size {
-    0
-      <= jobs.queues[number].running_work
-      <= most_in(jobs.running, number, longest)
-      <= jobs.limits.concurrency * longest.micros()
-  } by {
-    within_a_round(jobs, number, longest)
-  }
-}
-
-proof fn within_a_round(jobs: FairQueue<Int>, queue: Int, longest: Work) {
-  require 0 <= queue < jobs.queues.size and jobs.has_estimates_within(longest)
-  claim 0 <= jobs.queues[queue].running_work <= most_in(jobs.running, queue, longest)
-  claim most_in(jobs.running, queue, longest) <= jobs.limits.concurrency * longest.micros()
+spec fn highest_start(bases: [Micros], longest: Work) -> Int {
+  last = bases.size - 1
+  if last <= 0 { return bases.first() else 0 }
+  max(highest_start(bases[..last], longest), bases[last] - last * longest.micros())
 }

@@ -4,14 +4,19 @@ import fairqueue { Caller, FairQueue, Full, Limits, Neighbor, NotRunning, Report
 import random
 
 type Stage = waiting | running | finished(Int) | canceled
-type Request { caller: Text, queue: Int, estimate: Int, stage: Stage }
+
+type Request {
+  caller: Text,
+  queue: Int,
+  estimate: Int,
+  skip_to: Int,  // The level when it was accepted, if it found its queue empty, and otherwise 0.
+  stage: Stage,
+}
 
 type Model {
   limits: Limits,
   requests: List<Request> = [],  // A request's index here is its id.
   line: List<Int> = [],          // The queues that have requests waiting, longest wait first.
-  skipped: List<Int>,
-  joined_at: List<Int>,  // The level at which each queue last joined the line.
   level: Int = 0,
 }
 
@@ -29,7 +34,21 @@ fn Model.charged(self, queue: Int) -> Int {
   @used(queue) + @total(queue, r => if r.stage is :running { r.estimate } else { 0 })
 }
 
-fn Model.lead(self, queue: Int) -> Int { @charged(queue) + @skipped[queue] - @level }
+// Replays the queue's whole history, with all that's now known of each request's work.
+fn Model.position(self, queue: Int, with_estimates: Bool) -> Int {
+  var position = 0
+  for request in @requests.filter(r => r.queue == queue) {
+    position = max(position, request.skip_to) + match request.stage {
+      :finished(used) => max(used, 1)
+      :running if with_estimates => request.estimate
+      else => 0
+    }
+  }
+
+  position
+}
+
+fn Model.lead(self, queue: Int) -> Int { @position(queue, with_estimates: true) - @level }
 
 fn Model.load(self, queue: Int) -> Int {
   max(@lead(queue), 0)
@@ -38,22 +57,13 @@ fn Model.load(self, queue: Int) -> Int {
 
 fn Model.count(self, stage: Stage) -> Int { @requests.count(request => request.stage == stage) }
 
-fn Model.catch_up(edit self, queue: Int) {
-  least = @joined_at[queue] - @charged(queue)
-  @skipped[queue] = max(@skipped[queue], least)
-}
-
 // Returns the queue that the request joined.
 fn Model.submit(edit self, caller: Str, hand: [Size], estimate: Int) -> Int? {
   with_room = hand.filter(queue => @waiting(queue) < @limits.queue_length)
   queue = try with_room.min_by(each_queue => @load(each_queue))
-  if not @line.has(queue) {
-    @line.push(queue)
-    @joined_at[queue] = @level
-    @catch_up(queue)
-  }
-
-  @requests.push(Request { caller, queue, estimate, stage: :waiting })
+  skip_to = if @line.has(queue) { 0 } else { @level }
+  @line.push_unique(queue)
+  @requests.push(Request { caller, queue, estimate, skip_to, stage: :waiting })
   queue
 }
 
@@ -62,7 +72,7 @@ fn Model.dispatch(edit self) -> Int? {
   if @count(:running) == @limits.concurrency { return none }
   queue = try @line.min_by(each_queue => @lead(each_queue))
   id = try @requests.find_where(request => request.queue == queue and request.stage is :waiting)
-  @level = max(@level, @used(queue) + @skipped[queue])
+  @level = max(@level, @position(queue, with_estimates: false))
   @line = @line.filter(other => other != queue) + [queue]
   @move(id, :running)
   id
@@ -70,8 +80,6 @@ fn Model.dispatch(edit self) -> Int? {
 
 fn Model.move(edit self, id: Int, stage: Stage) {
   @requests[id].stage = stage
-  if stage is :finished(0) { @skipped[@requests[id].queue] += 1 }
-  @catch_up(@requests[id].queue)
   @line = @line.filter(queue => @waiting(queue) > 0)
   if @count(:waiting) + @count(:running) == 0 {
     for queue in 0..@limits.queues { @level += max(@lead(queue), 0) }
@@ -121,11 +129,7 @@ type Step =
 type Pair { jobs: FairQueue<Int>, model: Model, tickets: List<Ticket> = [] }
 
 fn Pair.new(limits: Limits) -> Pair {
-  zeros = List.filled(limits.queues, 0)
-  Pair {
-    jobs: FairQueue.new(limits, "secret"),
-    model: Model { limits, skipped: zeros, joined_at: zeros },
-  }
+  Pair { jobs: FairQueue.new(limits, "secret"), model: Model { limits } }
 }
 
 fn Pair.submit(edit self, caller: Str, estimate: Int) {

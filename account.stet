@@ -17,7 +17,10 @@ pub type Account {
   pub readonly position: Micros = 0,  // The position if their estimates turn out to be right.
 } where bases.size == running.size
   claim @running_work == @running.sum(run => run.estimate.micros())
-  claim @settled >= 0 and every base in @bases { base <= @settled }
+  claim @settled >= 0 and every base in @bases { 0 <= base <= @settled }
+  claim every i in 0..@bases.size {
+    every j in 0..i { @bases[j] <= @bases[i] }
+  }
   claim @position == max(@settled, estimated_end(@running, @bases))
 
 pub fn Account.new() -> Account { Account {} }
@@ -54,6 +57,8 @@ pub fn Account.finish(edit self, at: Size, used: Work) {
   // This work comes on top of an earlier request's. A later one may have skipped past it already.
   var reached: Micros = 0
   for i, run in @running {
+    invariant reached == estimated_end(@running[..i], @bases[..i])
+
     @bases[i] = if i < at { plus(@bases[i], work) } else { max(@bases[i], end) }
     reached = plus(max(reached, @bases[i]), run.estimate.micros())
   }

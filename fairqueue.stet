@@ -415,10 +415,8 @@ fn FairQueue.count_waiting(self, others: [Text]) -> Map<Text, Size> {
     }
   }
 
-  for queue in @queues {
-    for run in queue.account.running { _ = waiting.get_or_insert(run.caller, 0) }
-  }
-
+  running = @queues.flat_map(queue => queue.account.running)
+  for run in running { _ = waiting.get_or_insert(run.caller, 0) }
   for name in others { _ = waiting.get_or_insert(name, 0) }
   waiting
 }
@@ -643,7 +641,7 @@ spec fn FairQueue.waiting_from(self, caller: Str) -> Int {
 
 // Whether a report knows of this caller.
 spec fn FairQueue.is_covered(self, caller: Text, others: [Text]) -> Bool {
-  @waiting_from(caller) > 0 or others.has(caller) or any queue in @queues {
-    any run in queue.account.running { run.caller == caller }
-  }
+  @waiting_from(caller) > 0
+    or others.has(caller)
+    or @queues.flat_map(queue => queue.account.running).any(run => run.caller == caller)
 }

@@ -32,6 +32,8 @@ internal fn lead_over_waiting_queue(
   }
 
   spec start = jobs.level
+  proof within_a_round(jobs, other, longest)
+  proof within_a_round(jobs, mine, longest)
   var ours: Micros = 0, theirs: Micros = 0
   for call in later {
     invariant jobs.limits == limits and jobs.is_balanced(longest) and jobs.level >= start
@@ -47,11 +49,16 @@ internal fn lead_over_waiting_queue(
       or (jobs.queues[other].waiting.size == 0
         and theirs + most_in(jobs.queues[other].account, longest) <= round)
 
+    proof within_a_round(jobs, mine, longest)
+    proof within_a_round(jobs, other, longest)
     if jobs.usage(mine).waiting == 0 { break }
     if make_call(edit jobs, call, longest) is some((queue, work)) {
       if queue == mine { ours = plus(ours, work) }
       if queue == other { theirs = plus(theirs, work) }
     }
+
+    proof within_a_round(jobs, other, longest)
+    proof within_a_round(jobs, mine, longest)
   }
 
   theirs.checked_sub(ours) else total_is_too_large()
@@ -78,6 +85,7 @@ fn try_submit(edit jobs: FairQueue<Int>, caller: Str, estimate: Work, longest: W
   claim jobs.is_balanced(longest) and jobs.follows_fairly(old jobs, none, longest)
 
   _ = jobs.submit(caller, 0, estimate) catch _ {}
+  proof all_within_a_round(jobs, longest)
 }
 
 fn try_dispatch(edit jobs: FairQueue<Int>, longest: Work) {
@@ -85,6 +93,7 @@ fn try_dispatch(edit jobs: FairQueue<Int>, longest: Work) {
   claim jobs.is_balanced(longest) and jobs.follows_fairly(old jobs, none, longest)
 
   _ = jobs.dispatch()
+  proof all_within_a_round(jobs, longest)
 }
 
 fn try_finish(
@@ -96,7 +105,22 @@ fn try_finish(
   proved require jobs.is_balanced(longest) and used <= longest and longest > 0s
   claim jobs.is_balanced(longest) and jobs.follows_fairly(old jobs, result, longest)
 
+  spec before = jobs
   jobs.finish(ticket, used) catch _ { return none }
+  spec now = jobs.queues[ticket.queue].account
+  spec was = before.queues[ticket.queue].account
+  prove every at in 0..was.running.size {
+    if now.is_after_finish(was, at, used) {
+      paid(now, longest) >= paid(was, longest) + max(used.micros(), 1)
+    }
+  } by {
+    finish_pays(now, was, at, used, longest)
+  }
+
+  prove most_in(now, longest) == most_in(was, longest) - longest.micros()
+  prove now.settled <= was.settled + max(used.micros(), 1)
+  prove paid(now, longest) >= paid(was, longest) + max(used.micros(), 1)
+  prove jobs.has_estimates_within(longest)
   (ticket.queue, max(used.micros(), 1))
 }
 
@@ -158,11 +182,67 @@ spec fn most_in(account: Account, longest: Work) -> Int { account.running.size *
 // A position that all the work which a queue has yet to finish will come on top of. That's lower
 // than the settled one, since running requests may use up turns that it seemed to have skipped.
 spec fn paid(account: Account, longest: Work) -> Int {
-  highest_start(account.bases + [account.settled], longest)
+  highest_start(account.bases, longest, account.settled - most_in(account, longest))
 }
 
-spec fn highest_start(bases: [Micros], longest: Work) -> Int {
+// The highest base, once the most that the requests before it can use is taken off each.
+spec fn highest_start(bases: [Micros], longest: Work, least: Int) -> Int {
+  claim result >= least and every i in 0..bases.size { result >= bases[i] - i * longest.micros() }
+  claim result == least or any i in 0..bases.size { result == bases[i] - i * longest.micros() }
+
   last = bases.size - 1
-  if last <= 0 { return bases.first() else 0 }
-  max(highest_start(bases[..last], longest), bases[last] - last * longest.micros())
+  if last < 0 { return least }
+  max(highest_start(bases[..last], longest, least), bases[last] - last * longest.micros())
+}
+
+proof fn finish_pays(now: Account, was: Account, at: Int, used: Work, longest: Work) {
+  require used <= longest and longest > 0s
+  claim if now.is_after_finish(was, at, used) {
+    paid(now, longest) >= paid(was, longest) + max(used.micros(), 1)
+  }
+
+  if now.is_after_finish(was, at, used) {
+    work = max(used.micros(), 1)
+    prove every i in 0..was.bases.size {
+      paid(now, longest) >= was.bases[i] - i * longest.micros() + work
+    } by {
+      prove if i < at { now.bases[i] == was.bases[i] + work }
+      prove if i == at and i < now.bases.size { now.bases[i] >= was.bases[i] + work }
+      prove if i > at { now.bases[i - 1] >= was.bases[i] }
+    }
+  }
+}
+
+proof fn all_within_a_round(jobs: FairQueue<Int>, longest: Work) {
+  require jobs.has_estimates_within(longest)
+  claim every number in 0..jobs.queues.size {
+    is_within_a_round(jobs.queues[number].account, jobs.limits, longest)
+  } by {
+    within_a_round(jobs, number, longest)
+  }
+}
+
+spec fn is_within_a_round(account: Account, limits: Limits, longest: Work) -> Bool {
+  paid(account, longest) <= account.settled
+    and account.position <= paid(account, longest) + most_in(account, longest)
+    and 0 <= most_in(account, longest) <= limits.concurrency * longest.micros()
+}
+
+proof fn within_a_round(jobs: FairQueue<Int>, queue: Int, longest: Work) {
+  require 0 <= queue < jobs.queues.size and jobs.has_estimates_within(longest)
+  claim is_within_a_round(jobs.queues[queue].account, jobs.limits, longest)
+
+  held = jobs.queues[queue].account
+  prove held.running.size <= jobs.limits.concurrency
+  ends_within(held.running, held.bases, longest, paid(held, longest))
+}
+
+proof fn ends_within(running: [Running], bases: [Micros], longest: Work, start: Int) {
+  require running.size == bases.size and every run in running { run.estimate <= longest }
+  require every i in 0..bases.size { 0 <= bases[i] <= start + i * longest.micros() }
+  claim running.size == 0
+    or account.estimated_end(running, bases) <= start + running.size * longest.micros()
+
+  last = running.size - 1
+  if last > 0 { ends_within(running[..last], bases[..last], longest, start) }
 }

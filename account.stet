@@ -23,6 +23,19 @@ pub type Account {
   }
   claim @position == max(@settled, estimated_end(@running, @bases))
 
+  // A new field that could grow with the callers is refused here.
+  claim every pub method {
+    identical(self, Account {
+      ..old self,
+      running: @running,
+      bases: @bases,
+      running_work: @running_work,
+      used: @used,
+      settled: @settled,
+      position: @position,
+    })
+  }
+
 pub fn Account.new() -> Account { Account {} }
 
 // Gives up the turns before `level`, which the queue had no use for.

@@ -55,7 +55,7 @@ It holds at most `queues * queue_length + concurrency` requests, each with its c
 - **Refusals.** A request is refused exactly when every queue in its hand is full, and a refusal changes nothing. Otherwise it joins the lightest queue in its hand that has room. However much a flood sends, it can't get a caller refused that has room in a queue outside the flood's hand.
 - **Charges.** A queue's charge is always the work reported for its finished requests, plus the estimates of those that are running. Finishing a request adds exactly the reported work to its own queue, once, and nothing to any other.
 - **Limits.** No more than `concurrency` requests run, and no more than `queue_length` wait in a queue. `dispatch` returns none only at that limit, or when nothing is waiting.
-- **Requests.** An accepted request stays in its queue until it's started or canceled, and only one of those happens, once.
+- **Requests.** An accepted request stays in its queue until it's started or canceled, and only one of those happens, once. A FairQueue never issues the same ticket twice.
 - **Turns.** `dispatch` starts the oldest request of the waiting queue with the lowest position, which is its charge plus the turns that it has skipped. A queue skips only as NOTES.md says. The level never goes back or rises past a waiting queue, and once nothing is waiting or running, no queue is ahead of it. How ties are broken, here and between equally light queues, is only tested.
 - **No starving.** For as long as anything waits in a queue, no other queue finishes more than four rounds of work beyond what that one finishes, whatever calls are made ([shares.stet](shares.stet)). A round is `concurrency` times the longest estimate or duration that has ever been given, and each request counts for at least a microsecond. This bounds work and not time, so it's for you to keep dispatching and finishing. The closer shares below are only tested.
 - **Space.** No more than `queues * queue_length + concurrency` requests are held, and calls change nothing else but a fixed set of numbers. The bytes that this takes are only tested, and a name's length isn't limited.

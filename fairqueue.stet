@@ -132,6 +132,9 @@ pub port type FairQueue<T: Owned> {
   claim every queue in @queues { queue.is_in_order() and queue.is_all_before(@events) }
   claim every queue in @queues { queue.has_started_in_order(@events) }
 
+  // No serial is issued twice, so an old ticket can't cancel or finish someone else's request.
+  claim every pub method { @events >= old @events }
+
 // Callers that don't know `secret` can't choose whose queues they share, so pass something like
 // `Random.bytes(16)`. The same secret and limits always deal the same hands.
 pub fn FairQueue.new(limits: Limits, secret: [u8]) -> FairQueue<T> {
@@ -162,6 +165,7 @@ pub fn FairQueue.submit(edit self, caller: Str, take request: T, estimate: Work)
   claim fails == every queue in dealt { before.is_full(queue) }
   claim if fails { identical(self, before) }
   claim if succeeds { is_lightest(before, dealt, result.queue) }
+  claim if succeeds { before.events <= result.serial < @events }
   claim if succeeds {
     identical(
       @line(result.queue),

@@ -93,6 +93,16 @@ pub port type FairQueue<T: Owned> {
   claim @waiting == @queues.sum(queue => queue.waiting.size)
   claim every number, queue in @queues { queue.is_placed_at(@turns.turn_of(number)) }
 
+  // Only these calls move a request, a position or the level. Before you list another, claim what
+  // it does to each, and give it a case in `Call`, so that the proof in shares.stet covers it.
+  claim every pub method except [submit, dispatch, cancel] {
+    @has_same_lines(old self, except: none)
+  }
+  claim every pub method except [submit, dispatch, finish] {
+    @has_same_accounts(old self, except: none)
+  }
+  claim every pub method except [dispatch, finish, cancel] { @level == old @level }
+
   // A caller's hand never changes.
   claim every pub method { @deals_like(old self) }
 

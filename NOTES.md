@@ -3,7 +3,10 @@
 ## Open questions
 - **What is a flood?** The spec doesn't say. Here it's a caller with at least some number of requests waiting, and whoever asks for the report gives that number.
 - **Whom can a report name?** Fixed space rules out remembering every caller. So it covers those with a request waiting or running, and any others that are named to it.
-- **What is "lightest"?** Here it's work, and not a count of requests: the estimates of a queue's waiting requests, plus however far its charges have put it ahead of the others.
+- **What is "lightest"?** Here it's work, and not a count of requests: the estimates of a queue's waiting requests, plus however far its charges have put it ahead of the others. So estimates that are far too low hide a backlog. With estimates of a hundredth of the real work, a flood's neighbor whose other queues were a little ahead waited up to about 270 turns, where right ones gave 8. The alternative is to weigh a backlog by what its queue's recent requests really used.
+- **Should a queue get back the turns that its own high estimate cost it?** Here it does, so that shares go by real work, and everyone else waits while it makes them up. A flood whose request was estimated at an hour, and ran while another queue had 7,000 turns, then kept a newcomer waiting for 5,999. The alternative is to forfeit those turns, so that a high estimate costs its queue for good.
+- **Should a FairQueue refuse another's ticket?** Here it can't tell, so `cancel` or `finish` on the wrong one may end someone else's request. The alternative is to give each an id, which `new` would have to be given or take from a port.
+- **Should a name's length be limited?** Here it isn't, and each request holds a copy. With the default limits, names of 64 KB can take 430 MB. The alternative is a limit, which would be a second reason to refuse a request.
 
 ## Rules that must always hold
 1. My request is refused only when every queue in my hand is full. Otherwise it joins the lightest one that has room.
@@ -26,4 +29,3 @@
 - A canceled request costs its queue nothing.
 - A report lists floods by most waiting, and neighbors by most queues shared, and then each by name. A flood is never listed as a neighbor.
 - Callers' names are compared byte for byte.
-- A ticket is only good for the FairQueue that issued it. In another, it may stand for a different request.

@@ -44,19 +44,21 @@ fn main() {
 
 - Finish every request that starts, even if its work fails. Until then it counts toward `concurrency`. Nothing is ever interrupted, so give long work a deadline.
 - The package never waits or reads a clock. After a `submit` or a `finish`, call `dispatch` until it returns none.
-- Name a caller by something that it can't choose afresh, such as its account. Each new name gets a new hand.
+- Name a caller by something that it can't choose afresh, such as its account. Each new name gets a new hand. Keep names short, since each request holds a copy.
+- Use a ticket only with the FairQueue that issued it. In another, it may stand for a different request.
 - One caller's requests are spread over its hand, so they may start out of order.
-- A rough estimate will do, since it's corrected. One that's far too high holds its queue back until the request finishes, and the queue then makes up those turns in a burst. A negative estimate or duration panics, so measure with a monotonic clock.
+- An estimate is corrected when its request finishes, but should be of about the right size. One that's far too high holds its queue back until then, and everyone else waits while the queue makes up those turns. Ones that are far too low, such as zero, make a flood's backlog look light, so a busy neighbor may join it.
+- A negative estimate or duration panics, so measure with a monotonic clock.
 
-It holds at most `queues * queue_length + concurrency` requests, each with its caller's name, and nothing else about any caller. With the default limits, a request takes about 0.3 µs from `submit` to `finish` ([bench/main.stet](bench/main.stet)). That grows with the square of `hand_size` and the logarithm of `queues`, and a `cancel` may move half a queue.
+It holds at most `queues * queue_length + concurrency` requests, each with its caller's name, and nothing else about any caller. With the default limits, a request takes about 0.3 µs from `submit` to `finish` ([bench/main.stet](bench/main.stet)). That grows with the square of `hand_size` and the logarithm of `queues`, and a `cancel` may move half a queue. A `finish` takes about 4 ns more for each request that's running in the same queue.
 
 ## What's proved
 - **Hands.** A hand has `hand_size` different queues, and a caller's hand never changes. It's dealt from the secret that you gave, the limits and the name, and from nothing else. That the hash makes use of every byte, and spreads hands evenly, is only tested. That it can't be predicted rests on SipHash.
-- **Refusals.** A request is refused exactly when every queue in its hand is full, and a refusal changes nothing. Otherwise it joins the lightest queue in its hand that has room. However much a flood sends, it can't get a caller refused that has room in a queue outside the flood's hand.
+- **Refusals.** A request is refused exactly when every queue in its hand is full, and a refusal changes nothing. Otherwise it joins the lightest queue in its hand that has room, and never joins a backlog while an empty queue in its hand is no further ahead. However much a flood sends, it can't get a caller refused that has room in a queue outside the flood's hand.
 - **Charges.** A queue's charge is always the work reported for its finished requests, plus the estimates of those that are running. Finishing a request adds exactly the reported work to its own queue, once, and nothing to any other.
 - **Limits.** No more than `concurrency` requests run, and no more than `queue_length` wait in a queue. `dispatch` returns none only at that limit, or when nothing is waiting.
 - **Requests.** An accepted request stays in its queue until it's started or canceled, and only one of those happens, once. A FairQueue never issues the same ticket twice.
-- **Turns.** `dispatch` starts the oldest request of the waiting queue with the lowest position, which is its charge plus the turns that it has skipped. A queue skips only as NOTES.md says. The level never goes back or rises past a waiting queue, and once nothing is waiting or running, no queue is ahead of it. How ties are broken, here and between equally light queues, is only tested.
+- **Turns.** `dispatch` starts the oldest request of the waiting queue with the lowest position, which is its charge plus the turns that it has skipped. A queue skips only as NOTES.md says, and its position is worked out from the levels that it has skipped to, the work that it has used and the estimates of requests that are still running. The level never goes back or rises past a waiting queue, and once nothing is waiting or running, no queue is ahead of it. How ties are broken, here and between equally light queues, is only tested.
 - **No starving.** For as long as anything waits in a queue, no other queue finishes more than four rounds of work beyond what that one finishes, whatever calls are made ([shares.stet](shares.stet)). A round is `concurrency` times the longest estimate or duration that has ever been given, and each request counts for at least a microsecond. This bounds work and not time, so it's for you to keep dispatching and finishing. The closer shares below are only tested.
 - **Space.** No more than `queues * queue_length + concurrency` requests are held, and calls change nothing else but a fixed set of numbers. The bytes that this takes are only tested, and a name's length isn't limited.
 - **Reports.** The floods are exactly the callers with at least `flood_size` requests waiting, with their true counts and hands. The neighbors are exactly the other covered callers that share a queue with one, with the queues that they share and whether that's all of them. Each is listed once, in the order that NOTES.md gives.
@@ -64,6 +66,7 @@ It holds at most `queues * queue_length + concurrency` requests, each with its c
 
 The proofs are checked for the request types that this project uses, such as Int. These are only tested:
 - That queues which stay busy keep within one round of each other, with up to four floods and overlapping hands. When estimates are right, a caller with a fresh queue waits for at most one turn of each flooded queue.
+- That once wrong estimates have been corrected, turns go exactly as they would have with right ones, if the same requests were started.
 - That every call and every report agrees with a slow model, which covers the ties.
 - That a FairQueue holds the same number of bytes after 16,000 callers as after 160.
 - That names picked to trap a caller under one secret don't trap it under another.

@@ -200,17 +200,6 @@ proof fn finish_pays(now: Account, was: Account, at: Int, used: Work, longest: W
   claim if now.is_after_finish(was, at, used) {
     paid(now, longest) >= paid(was, longest) + max(used.micros(), 1)
   }
-
-  if now.is_after_finish(was, at, used) {
-    work = max(used.micros(), 1)
-    prove every i in 0..was.bases.size {
-      paid(now, longest) >= was.bases[i] - i * longest.micros() + work
-    } by {
-      prove if i < at { now.bases[i] == was.bases[i] + work }
-      prove if i == at and i < now.bases.size { now.bases[i] >= was.bases[i] + work }
-      prove if i > at { now.bases[i - 1] >= was.bases[i] }
-    }
-  }
 }
 
 proof fn all_within_a_round(jobs: FairQueue<Int>, longest: Work) {
@@ -233,7 +222,6 @@ proof fn within_a_round(jobs: FairQueue<Int>, queue: Int, longest: Work) {
   claim is_within_a_round(jobs.queues[queue].account, jobs.limits, longest)
 
   held = jobs.queues[queue].account
-  prove held.running.size <= jobs.limits.concurrency
   ends_within(held.running, held.bases, longest, paid(held, longest))
 }
 

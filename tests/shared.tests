@@ -32,6 +32,14 @@ fn client(id: Int) {
   if Jobs.cancel(ticket) is some(request) { Outcomes.add(request) }
 }
 
+// The workers may start so late that every client has given up, so one more request waits for them.
+fn clients() {
+  _ = Jobs.submit("patient", 24, 1ms) catch e { panic("{e}") }
+  changed.wake_all()
+  tasks.map_index(24, id => client(id))
+  _ = changed.wait_until(() => Outcomes.snapshot().ids.has(24))
+}
+
 fn worker() {
   while changed.wait_for_item(() => Jobs.dispatch()) is :ok(started) {
     Outcomes.begin_work()
@@ -52,15 +60,10 @@ fn worker() {
 test "when tasks share it, each request is refused, canceled or run, exactly once"
     with Jobs = FairQueue<Int>.new(limits, "secret"), Outcomes = Ledger {} {
   // There are more workers than the limit, so that only the queue holds them back.
-  simulate(
-    () => tasks.cancel_when(
-      () => tasks.map_index(24, id => client(id)),
-      () => tasks.map_index(5, _ => worker()),
-    )
-  )
+  simulate(() => tasks.cancel_when(clients, () => tasks.map_index(5, _ => worker())))
 
   ledger = Outcomes.snapshot()
-  expect ledger.ids.sorted() == List.filled_by(24, id => id)
+  expect ledger.ids.sorted() == List.filled_by(25, id => id)
   expect 1 <= ledger.most_at_work <= 2
   expect Jobs.waiting_count() == 0 and Jobs.running_count() == 0
   expect List.filled_by(4, queue => Jobs.usage(queue).charged).sum() == ledger.used

@@ -27,4 +27,4 @@
 - A request that reports no work is charged none, but its queue skips a microsecond, so that such requests can't keep the turn forever.
 - A canceled request costs its queue nothing.
 - A report lists floods by most waiting, and neighbors by most queues shared, and then each by name. A flood is never listed as a neighbor.
-- Callers' names are compared byte for byte.
+- Callers' names are compared byte for byte. A printed report quotes them as JSON does.

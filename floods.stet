@@ -1,4 +1,5 @@
 // Works out which callers are flooding, and who shares their queues.
+import json
 
 pub data Caller { name: Text, waiting: Size, hand: List<Size> }
 
@@ -11,6 +12,25 @@ pub data Neighbor {
 pub data Report {
   floods: List<Caller>,       // The one with the most waiting is first.
   neighbors: List<Neighbor>,  // The one that shares the most is first. No flood is listed here.
+}
+
+// An importer can't print a package's record that holds text or a list, unless it has one of these.
+// Callers choose their names, so those are quoted, and can't pass for another part of the report.
+
+Caller is Shown {
+  fn text(self) -> Text {
+    "Caller \{ name: {json.quote(@name)}, waiting: {@waiting}, hand: {@hand} }"
+  }
+}
+
+Neighbor is Shown {
+  fn text(self) -> Text {
+    "Neighbor \{ name: {json.quote(@name)}, shared: {@shared}, is_trapped: {@is_trapped} }"
+  }
+}
+
+Report is Shown {
+  fn text(self) -> Text { "Report \{ floods: {@floods}, neighbors: {@neighbors} }" }
 }
 
 pub fn report(callers: [Caller], flood_size: Int) -> Report {

@@ -366,6 +366,7 @@ pub fn FairQueue.report(self, flood_size: Count, others: [Text] = []) -> Report 
     flood.waiting == @waiting_from(flood.name) and flood.hand == @hand_of(flood.name)
   }
 
+  claim every flood in result.floods { flood.running == @running_from(flood.name) }
   claim every name: Text {
     result.floods.any(flood => flood.name == name) == (@waiting_from(name) >= flood_size)
   }
@@ -388,11 +389,15 @@ pub fn FairQueue.report(self, flood_size: Count, others: [Text] = []) -> Report 
     }
   }
 
-  waiting = @count_waiting(others)
-  callers = waiting.map((name, count) => Caller { name, waiting: count, hand: @hand_of(name) })
+  (waiting, running) = (@count_waiting(others), @count_running())
+  callers = waiting.map((name, count) => {
+    Caller { name, waiting: count, running: running.get(name) else 0, hand: @hand_of(name) }
+  })
+
   prove every caller in callers {
     @is_covered(caller.name, others)
       and caller.waiting == @waiting_from(caller.name)
+      and caller.running == @running_from(caller.name)
       and caller.hand == @hand_of(caller.name)
   }
 
@@ -433,6 +438,30 @@ fn FairQueue.count_waiting(self, others: [Text]) -> Map<Text, Size> {
   for run in running { _ = waiting.get_or_insert(run.caller, 0) }
   for name in others { _ = waiting.get_or_insert(name, 0) }
   waiting
+}
+
+fn FairQueue.count_running(self) -> Map<Text, Size> {
+  claim every name: Text { (result.get(name) else 0) == @running_from(name) }
+
+  var running = Map<Text, Size>()
+  for number, queue in @queues {
+    invariant every name: Text {
+      (running.get(name) else 0)
+        == @queues[..number].sum(done => run_by(name, done.account.running))
+    }
+
+    for at, run in queue.account.running {
+      invariant every name: Text {
+        (running.get(name) else 0)
+          == @queues[..number].sum(done => run_by(name, done.account.running))
+            + run_by(name, queue.account.running[..at])
+      }
+
+      running.get_or_insert(run.caller, 0) += 1
+    }
+  }
+
+  running
 }
 
 // A queue can be full of small requests and still be the lightest, so room is tested first.
@@ -651,6 +680,12 @@ spec fn sent_by<T: Owned>(caller: Str, line: [Waiting<T>]) -> Int {
 
 spec fn FairQueue.waiting_from(self, caller: Str) -> Int {
   @queues.sum(queue => sent_by(caller, queue.waiting.items()))
+}
+
+spec fn run_by(caller: Str, runs: [Running]) -> Int { runs.count(run => run.caller == caller) }
+
+spec fn FairQueue.running_from(self, caller: Str) -> Int {
+  @queues.sum(queue => run_by(caller, queue.account.running))
 }
 
 // Whether a report knows of this caller.

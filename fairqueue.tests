@@ -274,6 +274,16 @@ test "a report covers callers that are running, waiting or named, once each" {
   expect jobs.report(flood_size: 5).floods.is_empty()
 }
 
+test "a report shows how many of a flood's requests are running, over its whole hand" {
+  var jobs = make(Limits { concurrency: 4, queues: 2, hand_size: 2 })
+  add(edit jobs, "ann", 1, 1ms)
+  add(edit jobs, "flood", 6, 1ms)
+  running = List.filled_by(4, _ => start(edit jobs))
+  expect jobs.report(flood_size: 3).floods.map(flood => (flood.waiting, flood.running)) == [(3, 3)]
+  for started in running { jobs.finish(started.ticket, 1ms) }
+  expect jobs.report(flood_size: 3).floods.map(flood => (flood.waiting, flood.running)) == [(3, 0)]
+}
+
 test "the callers that are reported as trapped are the ones that a flood shuts out" {
   var jobs = make(Limits { concurrency: 1, queues: 8, hand_size: 3, queue_length: 2 })
   add(edit jobs, "flood", 6, 1ms)

@@ -1,7 +1,7 @@
 // Works out which callers are flooding, and who shares their queues.
 import json
 
-pub data Caller { name: Text, waiting: Size, hand: List<Size> }
+pub data Caller { name: Text, waiting: Size, running: Size = 0, hand: List<Size> }
 
 pub data Neighbor {
   name: Text,
@@ -19,7 +19,7 @@ pub data Report {
 
 Caller is Shown {
   fn text(self) -> Text {
-    "Caller \{ name: {json.quote(@name)}, waiting: {@waiting}, hand: {@hand} }"
+    "Caller \{ name: {json.quote(@name)}, waiting: {@waiting}, running: {@running}, hand: {@hand} }"
   }
 }
 

@@ -16,12 +16,13 @@ fn main() {
   limits = Limits { concurrency: 4, queues: 1, hand_size: 1 }
   var jobs = FairQueue<Int>.new(limits, "secret")
   for caller in ["A", "A", "A", "A", "B"] { _ = jobs.submit(caller, 0, 10ms) }
+  _ = jobs.dispatch()
   Console.print("{jobs.report(flood_size: 2)}")
 }
 END
 
 cat >expected <<'END'
-Report { floods: [Caller { name: "A", waiting: 4, hand: [0] }], neighbors: [Neighbor { name: "B", shared: [0], is_trapped: true }] }
+Report { floods: [Caller { name: "A", waiting: 3, running: 1, hand: [0] }], neighbors: [Neighbor { name: "B", shared: [0], is_trapped: true }] }
 END
 
 stet run src/main.stet >printed

@@ -95,7 +95,8 @@ fn Model.report(self, flood_size: Int, others: [Text], hand_of: fn(Str) -> List<
   for waiting in reverse flood_size..=present.size {
     for name in names {
       if present.count(r => r.caller == name and r.stage is :waiting) == waiting {
-        floods.push(Caller { name, waiting, hand: hand_of(name) })
+        running = present.count(r => r.caller == name and r.stage is :running)
+        floods.push(Caller { name, waiting, running, hand: hand_of(name) })
       }
     }
   }

@@ -3,7 +3,8 @@
 // Each caller is dealt a small hand of the shared queues, and each of its requests joins the
 // lightest of those. A flood can only fill its own hand, which is seldom all of anyone else's.
 // The queues take turns by the work that they've been charged, which is a request's estimate while
-// it runs, and what it really used once it has finished.
+// it runs, and what it really used once it has finished. An optional limit on how many requests
+// one caller may run keeps places free of a flood, by holding the rest of its requests back.
 
 pub module
 
@@ -13,6 +14,7 @@ must only panic explicitly
 import ./account { Account, Running }
 import ./floods
 import ./hand
+import ./holds { Event, Holds }
 import ./turns { Turn, Turns }
 
 part shares
@@ -33,7 +35,12 @@ pub data Limits {
   queues: Count = 128,
   hand_size: Count = 6,      // How many of the queues each caller may use.
   queue_length: Count = 50,  // How many requests may wait in each queue.
-} where hand_size <= queues, "hand_size can't be more than queues"
+
+  // How many requests of one caller may run at once, over its whole hand.
+  caller_concurrency: Count? = none,
+}
+  where hand_size <= queues, "hand_size can't be more than queues",
+    (caller_concurrency else 1) <= concurrency, "caller_concurrency can't be more than concurrency"
 
 // Stands for one accepted request. Use it only with the FairQueue that it came from.
 pub type Ticket { pub readonly queue: Size, serial: Int }
@@ -65,12 +72,13 @@ NotRunning is Shown {
 
 type Waiting<T: Owned> { serial: Int, caller: Text, estimate: Work, request: T }
 
-// Of the queues in which something is waiting, the one with the lowest position goes next.
+// Of the queues that are ready, the one with the lowest position goes next.
 type Queue<T: Owned> {
   waiting: Deque<Waiting<T>> = Deque(),
   waiting_work: Micros = 0,
   account: Account = Account.new(),
-  since: Int = 0,  // The event at which it began to wait for its next turn.
+  since: Int = 0,          // The event at which it began to wait for its next turn.
+  is_ready: Bool = false,  // Whether it has a request that's waiting and isn't held.
 }
   claim @waiting_work == @waiting.items().sum(entry => max(entry.estimate.micros(), 1))
 
@@ -80,7 +88,8 @@ pub port type FairQueue<T: Owned> {
   pub readonly limits: Limits,
   key: hand.HashKey,
   queues: List<Queue<T>>,
-  turns: Turns,  // Has just the queues in which something is waiting.
+  turns: Turns,   // Has just the queues that are ready.
+  holds: Holds?,  // This is none if there's no limit on each caller.
   running: Size = 0,
   waiting: Size = 0,
   level: Micros = 0,     // The position that the turns have reached. It never goes back.
@@ -155,7 +164,8 @@ pub fn FairQueue.new(limits: Limits, secret: [u8]) -> FairQueue<T> {
   }
 
   queues = List.filled_by(limits.queues, _ => Queue<T> {})
-  FairQueue { limits, key: hand.key_from(secret), queues, turns: Turns.new(limits.queues) }
+  holds = limits.caller_concurrency.map(limit => Holds.new(limit, limits.queues))
+  FairQueue { limits, key: hand.key_from(secret), queues, turns: Turns.new(limits.queues), holds }
 }
 
 // Returns the numbers of the queues that this caller's requests may join.
@@ -211,17 +221,20 @@ pub fn FairQueue.submit(edit self, caller: Str, take request: T, estimate: Work)
 
   edit queue = @queues[chosen]
   queue.push(Waiting { serial: ticket.serial, caller, estimate, request })
-  if queue.waiting.size == 1 {
-    queue.account.skip_to(@level)
-    queue.since = ticket.serial
+  if queue.waiting.size == 1 { queue.since = ticket.serial }
+  if edit @holds is some(holds) {
+    changed = holds.record(caller, :submit(chosen, ticket.serial))
+    follow_holds(edit @queues, edit @turns, holds, changed, @level)
+  } else if queue.waiting.size == 1 {
+    queue.set_ready(true, @level)
     @turns.set(chosen, queue.turn(chosen))
   }
 
   ticket
 }
 
-// Starts the oldest request of the queue whose turn it is, and charges that queue its estimate.
-// Returns none if nothing is waiting, or if as many are running as `concurrency` allows.
+// Starts the oldest request that isn't held in the queue whose turn it is, and charges that queue
+// its estimate. Returns none if there's no such request, or if `concurrency` requests are running.
 pub fn FairQueue.dispatch(edit self) -> Started<T>? {
   spec before = old self
 
@@ -253,7 +266,9 @@ pub fn FairQueue.dispatch(edit self) -> Started<T>? {
   if @running >= @limits.concurrency { return none }
   chosen = try @turns.first()
   edit queue = @queues[chosen]
-  Waiting { serial, caller, estimate, request } = queue.remove(0)
+  at = if @holds is some(holds) { queue.first_not_held(holds) } else { 0 }
+  Waiting { serial, caller, estimate, request } = queue.remove(at)
+  changed = record(edit @holds, caller, :start(chosen, serial))
 
   // Estimates are left out of the level. If one were too high, a newcomer would be put behind work
   // that's never done, and would stay there when the estimate was corrected.
@@ -264,6 +279,10 @@ pub fn FairQueue.dispatch(edit self) -> Started<T>? {
   @waiting -= 1
   @running += 1
   @turns.set(chosen, queue.turn(chosen))
+  if @holds is some(holds) {
+    follow_holds(edit @queues, edit @turns, holds, changed, @level)
+  }
+
   Started { ticket: Ticket { queue: chosen, serial }, request }
 }
 
@@ -296,10 +315,15 @@ pub fn FairQueue.finish(edit self, ticket: Ticket, used: Work) fails NotRunning 
 
   edit queue = @queues.get(ticket.queue) else fail NotRunning {}
   at = queue.account.running.find_where(run => run.serial == ticket.serial) else fail NotRunning {}
+  changed = record(edit @holds, queue.account.running[at].caller, :finish)
   queue.account.finish(at, used)
   @running -= 1
   @turns.set(ticket.queue, queue.turn(ticket.queue))
   @furthest = max(@furthest, queue.account.settled)
+  if @holds is some(holds) {
+    follow_holds(edit @queues, edit @turns, holds, changed, @level)
+  }
+
   @level_if_idle()
 }
 
@@ -324,9 +348,14 @@ pub fn FairQueue.cancel(edit self, ticket: Ticket) -> T? {
   claim if result is not none { @is_level_after(before) }
 
   edit queue = try @queues.get(ticket.queue)
-  Waiting { request, .. } = queue.remove(try queue.find(ticket.serial))
+  Waiting { caller, request, .. } = queue.remove(try queue.find(ticket.serial))
+  changed = record(edit @holds, caller, :cancel(ticket.queue, ticket.serial))
   @waiting -= 1
   @turns.set(ticket.queue, queue.turn(ticket.queue))
+  if @holds is some(holds) {
+    follow_holds(edit @queues, edit @turns, holds, changed, @level)
+  }
+
   @level_if_idle()
   request
 }
@@ -493,6 +522,42 @@ fn FairQueue.level_if_idle(edit self) {
   if @waiting == 0 and @running == 0 { @level = max(@level, @furthest) }
 }
 
+fn record(edit holds: Holds?, caller: Str, event: Event) -> List<Size> {
+  if edit holds is some(kept) { kept.record(caller, event) } else { [] }
+}
+
+// Puts each of the `changed` queues in line or takes it out, if it has opened or closed.
+fn follow_holds<T: Owned>(
+  edit queues: List<Queue<T>>,
+  edit turns: Turns,
+  holds: Holds,
+  changed: [Size],
+  level: Micros,
+) {
+  for number in changed {
+    edit queue = queues[number]
+    if queue.is_ready == holds.is_open(number) { continue }
+    queue.set_ready(holds.is_open(number), level)
+    turns.set(number, queue.turn(number))
+  }
+}
+
+// A queue can't save up turns while it has nothing that could start.
+fn Queue.set_ready(edit self, is_ready: Bool, level: Micros) {
+  if is_ready and not @is_ready { @account.skip_to(level) }
+  @is_ready = is_ready
+}
+
+fn Queue.first_not_held(self, holds: Holds) -> Size {
+  for at, entry in @waiting {
+    // What follows a held request from the same caller is held too, and needs no lookup.
+    if at > 0 and entry.caller == @waiting[at - 1].caller { continue }
+    if not holds.is_held(entry.caller, entry.serial) { return at }
+  }
+
+  panic("every request is held in a queue that's ready")
+}
+
 // A backlog is heavier than an empty queue, even if every estimate in it is zero.
 fn Waiting.weight(self) -> Int { max(@estimate.micros(), 1) }
 
@@ -515,6 +580,7 @@ fn Queue.remove(edit self, at: Size) -> Waiting<T> {
 
   entry = @waiting.remove(at)
   @waiting_work -= entry.weight()
+  if @waiting.is_empty() { @is_ready = false }
   entry
 }
 
@@ -548,10 +614,10 @@ fn Queue.usage(self) -> Usage {
 }
 
 fn Queue.turn(self, number: Size) -> Turn? {
-  if @waiting.is_empty() {
-    none
-  } else {
+  if @is_ready {
     Turn { queue: number, work: @account.position, since: @since }
+  } else {
+    none
   }
 }
 

@@ -62,14 +62,22 @@ fn Sender.record(edit self, event: Event) {
       @running += 1
     }
     :cancel(queue, serial) => @remove(queue, serial)
-    :finish => @running -= 1
+    :finish => @running = Size.of(@running - 1) else not_recorded()
   }
 }
 
 fn Sender.remove(edit self, queue: Size, serial: Int) {
-  edit lane = @lanes[queue]
-  var at = 0
-  while lane[at] != serial { at += 1 }
-  lane.remove(at)
+  edit lane = @lanes.get(queue) else not_recorded()
+  lane.remove(place_in(lane, serial))
   if lane.is_empty() { @lanes.swap_remove(queue) }
 }
+
+fn place_in(lane: Deque<Int>, serial: Int) -> Size {
+  for at, each in lane {
+    if each == serial { return at }
+  }
+
+  not_recorded()
+}
+
+fn not_recorded() -> never { panic("a request isn't in its caller's record") }

@@ -13,16 +13,16 @@ cat >src/main.stet <<'END'
 import local/fairqueue { FairQueue, Limits }
 
 fn main() {
-  limits = Limits { concurrency: 4, queues: 1, hand_size: 1 }
+  limits = Limits { concurrency: 4, queues: 1, hand_size: 1, caller_concurrency: 2 }
   var jobs = FairQueue<Int>.new(limits, "secret")
   for caller in ["A", "A", "A", "A", "B"] { _ = jobs.submit(caller, 0, 10ms) }
-  _ = jobs.dispatch()
+  while jobs.dispatch() is not none {}
   Console.print("{jobs.report(flood_size: 2)}")
 }
 END
 
 cat >expected <<'END'
-Report { floods: [Caller { name: "A", waiting: 3, running: 1, hand: [0] }], neighbors: [Neighbor { name: "B", shared: [0], is_trapped: true }] }
+Report { floods: [Caller { name: "A", waiting: 2, running: 2, hand: [0] }], neighbors: [Neighbor { name: "B", shared: [0], is_trapped: true }] }
 END
 
 stet run src/main.stet >printed

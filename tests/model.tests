@@ -5,18 +5,16 @@ import random
 
 type Stage = waiting | running | finished(Int) | canceled
 
-type Request {
-  caller: Text,
-  queue: Int,
-  estimate: Int,
-  skip_to: Int,  // The level when it was accepted, if it found its queue empty, and otherwise 0.
-  stage: Stage,
-}
+type Request { caller: Text, queue: Int, estimate: Int, stage: Stage }
+
+// What moves a queue: it skips ahead to a level, or starts the request with an id.
+type Move = skip_to(Int) | start(Int)
 
 type Model {
   limits: Limits,
-  requests: List<Request> = [],  // A request's index here is its id.
-  line: List<Int> = [],          // The queues that have requests waiting, longest wait first.
+  requests: List<Request> = [],   // A request's index here is its id.
+  line: List<Int> = [],           // The queues that have requests waiting, longest wait first.
+  moves: List<(Int, Move)> = [],  // Each has its queue.
   level: Int = 0,
 }
 
@@ -37,11 +35,14 @@ fn Model.charged(self, queue: Int) -> Int {
 // Replays the queue's whole history, with all that's now known of each request's work.
 fn Model.position(self, queue: Int, with_estimates: Bool) -> Int {
   var position = 0
-  for request in @requests.filter(r => r.queue == queue) {
-    position = max(position, request.skip_to) + match request.stage {
-      :finished(used) => max(used, 1)
-      :running if with_estimates => request.estimate
-      else => 0
+  for (_, move) in @moves.filter(each_move => each_move.0 == queue) {
+    position = match move {
+      :skip_to(level) => max(position, level)
+      :start(id) => position + match @requests[id].stage {
+        :finished(used) => max(used, 1)
+        :running if with_estimates => @requests[id].estimate
+        else => 0
+      }
     }
   }
 
@@ -57,30 +58,59 @@ fn Model.load(self, queue: Int) -> Int {
 
 fn Model.count(self, stage: Stage) -> Int { @requests.count(request => request.stage == stage) }
 
+fn Model.is_held(self, id: Int) -> Bool {
+  limit = @limits.caller_concurrency else return false
+  caller = @requests[id].caller
+  running = @requests.count(r => r.caller == caller and r.stage is :running)
+  has_older = @requests[..id].any(r => r.caller == caller and r.stage is :waiting)
+  running == limit or (running == limit - 1 and has_older)
+}
+
+// Returns the id of the queue's oldest request that's waiting and isn't held.
+fn Model.next_in(self, queue: Int) -> Int? {
+  for id, request in @requests {
+    if request.queue == queue and request.stage is :waiting and not @is_held(id) { return id }
+  }
+
+  none
+}
+
+fn Model.ready(self) -> List<Int> { @line.filter(queue => @next_in(queue) is not none) }
+
+fn Model.skip_newly_ready(edit self, were_ready: [Int]) {
+  for queue in @ready() {
+    if not were_ready.has(queue) { @moves.push((queue, :skip_to(@level))) }
+  }
+}
+
 // Returns the queue that the request joined.
 fn Model.submit(edit self, caller: Str, hand: [Size], estimate: Int) -> Int? {
   with_room = hand.filter(queue => @waiting(queue) < @limits.queue_length)
   queue = try with_room.min_by(each_queue => @load(each_queue))
-  skip_to = if @line.has(queue) { 0 } else { @level }
+  were_ready = @ready()
   @line.push_unique(queue)
-  @requests.push(Request { caller, queue, estimate, skip_to, stage: :waiting })
+  @requests.push(Request { caller, queue, estimate, stage: :waiting })
+  @skip_newly_ready(were_ready)
   queue
 }
 
 // Returns the id of the request that started.
 fn Model.dispatch(edit self) -> Int? {
   if @count(:running) == @limits.concurrency { return none }
-  queue = try @line.min_by(each_queue => @lead(each_queue))
-  id = try @requests.find_where(request => request.queue == queue and request.stage is :waiting)
+  queue = try @ready().min_by(each_queue => @lead(each_queue))
+  id = try @next_in(queue)
   @level = max(@level, @position(queue, with_estimates: false))
   @line = @line.filter(other => other != queue) + [queue]
+  @moves.push((queue, :start(id)))
   @move(id, :running)
   id
 }
 
 fn Model.move(edit self, id: Int, stage: Stage) {
+  were_ready = @ready()
   @requests[id].stage = stage
   @line = @line.filter(queue => @waiting(queue) > 0)
+  @skip_newly_ready(were_ready)
   if @count(:waiting) + @count(:running) == 0 {
     for queue in 0..@limits.queues { @level += max(@lead(queue), 0) }
   }
@@ -199,10 +229,19 @@ test "it agrees with the model" (sizes: (Few, Few, Few, Few), steps: List<Step>)
   for step in steps { pair.take_step(step) }
 }
 
+test "it agrees with the model with a limit on each caller" (
+  sizes: (Few, Few, Few, Few, Few),
+  steps: List<Step>,
+) {
+  (caller_concurrency, more, hand_size, spare, queue_length) = sizes
+  (concurrency, queues) = (caller_concurrency + more - 1, hand_size + spare - 1)
+  var pair = Pair(Limits { concurrency, queues, hand_size, queue_length, caller_concurrency })
+  for step in steps { pair.take_step(step) }
+}
+
 // Generated lists are short, and seldom stay busy for long enough to build up a debt.
-test "it agrees with the model over long runs" {
-  var rng = random.new(each(0..20))
-  var pair = Pair(Limits { concurrency: 3, queues: 7, hand_size: 2, queue_length: 3 })
+fn run_long(limits: Limits, seed: Int) {
+  var rng = random.new(seed), pair = Pair(limits)
   for n in 0..400 {
     is_rush = n % 100 < 50
     pair.take_step(match rng.below(if is_rush { 9 } else { 6 }) {
@@ -216,4 +255,15 @@ test "it agrees with the model over long runs" {
       pair.take_step(:report(1 + rng.below(4), [1 + rng.below(4)]))
     }
   }
+}
+
+test "it agrees with the model over long runs" {
+  run_long(Limits { concurrency: 3, queues: 7, hand_size: 2, queue_length: 3 }, each(0..20))
+}
+
+test "it agrees with the model over long runs with a limit on each caller" {
+  set_time_limit(120s)
+  (caller_concurrency, queues) = (each(1..=4), each(3, 7))
+  limits = Limits { concurrency: 4, queues, hand_size: 2, queue_length: 4, caller_concurrency }
+  run_long(limits, each(0..5))
 }

@@ -58,7 +58,7 @@ pub fn Account.start(edit self, take run: Running) {
 // Puts the work that a running request used in its place in the history.
 pub fn Account.finish(edit self, at: Size, used: Work) {
   require at < @running.size
-  claim @is_after_finish(old self, at, used)
+  claim @is_after_finish(old self, at, used, skip: 0)
 
   // Requests that are too quick to measure would otherwise keep the turn forever.
   work = max(used.micros(), 1)
@@ -101,14 +101,14 @@ pub spec fn Account.is_after_start(self, before: Account, run: Running) -> Bool 
     and @position == before.position + run.estimate.micros()
 }
 
-// No estimate appears here.
-pub spec fn Account.is_after_finish(self, before: Account, at: Int, used: Work) -> Bool {
+// No estimate appears here. `skip` is a level that the queue then skipped to, or else 0.
+pub spec fn Account.is_after_finish(self, before: Account, at: Int, used: Work, skip: Int) -> Bool {
   if not 0 <= at < before.running.size { return false }
   work = max(used.micros(), 1)
   end = before.bases[at] + work
   @running == before.running.without(at)
     and @used == before.used + used.micros()
-    and @settled == max(before.settled, end)
+    and @settled == max(max(before.settled, end), skip)
     and every i in 0..@bases.size {
       @bases[i] == if i < at { before.bases[i] + work } else { max(before.bases[i + 1], end) }
     }

@@ -17,7 +17,7 @@ import ./hand
 import ./holds { Event, Holds }
 import ./turns { Turn, Turns }
 
-part shares
+part held, shares
 
 pub type Report = floods.Report
 pub type Caller = floods.Caller
@@ -101,15 +101,22 @@ pub port type FairQueue<T: Owned> {
   claim every queue in @queues { queue.waiting.size <= @limits.queue_length }
   claim @waiting == @queues.sum(queue => queue.waiting.size)
   claim every number, queue in @queues { queue.is_placed_at(@turns.turn_of(number)) }
+  claim every number, queue in @queues { queue.is_ready == queue.should_be_ready(number, @holds) }
+
+  // `holds` knows of just the requests that are here. See held.stet for what follows from that.
+  claim @holds?.limit == @limits.caller_concurrency
+  claim if @holds is some(holds) { holds.size() == @queues.size }
+  claim if @holds is some(holds) { has_same_waiting(holds, @queues) }
+  claim if @holds is some(holds) {
+    every name: Text { holds.running_from(name) == @running_from(name) }
+  }
 
   // Only these calls move a request, a position or the level. Before you list another, claim what
   // it does to each, and give it a case in `Call`, so that the proof in shares.stet covers it.
   claim every pub method except [submit, dispatch, cancel] {
     @has_same_lines(old self, except: none)
   }
-  claim every pub method except [submit, dispatch, finish] {
-    @has_same_accounts(old self, except: none)
-  }
+  claim every pub method except [dispatch, finish] { @has_only_skipped(old self, except: none) }
   claim every pub method except [dispatch, finish, cancel] { @level == old @level }
 
   // A caller's hand never changes.
@@ -122,6 +129,7 @@ pub port type FairQueue<T: Owned> {
       ..old self,
       queues: @queues,
       turns: @turns,
+      holds: @holds,
       running: @running,
       waiting: @waiting,
       level: @level,
@@ -143,13 +151,17 @@ pub port type FairQueue<T: Owned> {
   // The level never goes back, and never rises past a queue that's waiting for its turn.
   claim every pub method {
     @level >= old @level and every queue in @queues {
-      queue.waiting.size == 0 or @level <= max(old @level, queue.account.position)
+      not queue.is_ready or @level <= max(old @level, queue.account.position)
     }
   }
 
-  // A queue's tickets are issued and started in order, so none is in two places at once.
+  // No ticket is in two places at once. A queue's are issued in order, and unless requests can be
+  // held, they start in that order too.
   claim every queue in @queues { queue.is_in_order() and queue.is_all_before(@events) }
-  claim every queue in @queues { queue.has_started_in_order(@events) }
+  claim every queue in @queues { queue.has_started_once(@events) }
+  claim if @holds is none {
+    every queue in @queues { queue.has_started_in_order(@events) }
+  }
 
   // No serial is issued twice, so an old ticket can't cancel or finish someone else's request.
   claim every pub method { @events >= old @events }
@@ -202,11 +214,11 @@ pub fn FairQueue.submit(edit self, caller: Str, take request: T, estimate: Work)
     }
   }
 
-  // Only a queue that was empty skips, and only as far as the level.
+  // Only a queue that becomes ready skips, and only as far as the level.
   claim @level == before.level
   claim if succeeds {
     (now, was) = (@queues[result.queue], before.queues[result.queue])
-    if was.waiting.size == 0 {
+    if now.is_ready and not was.is_ready {
       now.account.is_after_skip(was.account, @level)
         and @has_same_accounts(before, except: result.queue)
     } else {
@@ -222,14 +234,10 @@ pub fn FairQueue.submit(edit self, caller: Str, take request: T, estimate: Work)
   edit queue = @queues[chosen]
   queue.push(Waiting { serial: ticket.serial, caller, estimate, request })
   if queue.waiting.size == 1 { queue.since = ticket.serial }
-  if edit @holds is some(holds) {
-    changed = holds.record(caller, :submit(chosen, ticket.serial))
-    follow_holds(edit @queues, edit @turns, holds, changed, @level)
-  } else if queue.waiting.size == 1 {
-    queue.set_ready(true, @level)
-    @turns.set(chosen, queue.turn(chosen))
-  }
 
+  // A new request can't change whether any other is held.
+  _ = record(edit @holds, caller, :submit(chosen, ticket.serial))
+  if not queue.is_ready { queue.update_turn(chosen, edit @turns, @holds, @level) }
   ticket
 }
 
@@ -240,14 +248,15 @@ pub fn FairQueue.dispatch(edit self) -> Started<T>? {
 
   claim (result is none)
     == (before.running == @limits.concurrency
-      or every queue in before.queues { queue.waiting.size == 0 })
+      or every queue in 0..@queues.size { not before.has_one_not_held(queue) })
   claim if result is some(started) {
     ticket = started.ticket
-    oldest = before.line(ticket.queue)[0]
+    at = before.oldest_not_held(ticket.queue)
+    oldest = before.line(ticket.queue)[at]
     before.is_next(ticket.queue)
       and ticket.serial == oldest.serial
       and identical(started.request, oldest.request)
-      and identical(@line(ticket.queue), before.line(ticket.queue).without(0))
+      and identical(@line(ticket.queue), before.line(ticket.queue).without(at))
       and @has_same_lines(before, except: ticket.queue)
       and not before.is_running(ticket)
   } else {
@@ -256,17 +265,23 @@ pub fn FairQueue.dispatch(edit self) -> Started<T>? {
 
   claim if result is some(started) {
     chosen = started.ticket.queue
-    (was, oldest) = (before.queues[chosen].account, before.line(chosen)[0])
+    (was, oldest) =
+      (before.queues[chosen].account, before.line(chosen)[before.oldest_not_held(chosen)])
     run = Running { serial: oldest.serial, caller: oldest.caller, estimate: oldest.estimate }
     @queues[chosen].account.is_after_start(was, run)
       and @has_same_accounts(before, except: chosen)
       and @level == max(before.level, was.settled)
   }
 
+  // Only a queue that's ready has a turn, and none becomes ready.
+  claim if result is some(started) { before.queues[started.ticket.queue].is_ready }
+  claim every number, queue in @queues { before.queues[number].is_ready or not queue.is_ready }
+
+  proof all_ready_unless_held(self)
   if @running >= @limits.concurrency { return none }
   chosen = try @turns.first()
+  at = @next_in(chosen)
   edit queue = @queues[chosen]
-  at = if @holds is some(holds) { queue.first_not_held(holds) } else { 0 }
   Waiting { serial, caller, estimate, request } = queue.remove(at)
   changed = record(edit @holds, caller, :start(chosen, serial))
 
@@ -278,11 +293,7 @@ pub fn FairQueue.dispatch(edit self) -> Started<T>? {
   @events += 1
   @waiting -= 1
   @running += 1
-  @turns.set(chosen, queue.turn(chosen))
-  if @holds is some(holds) {
-    follow_holds(edit @queues, edit @turns, holds, changed, @level)
-  }
-
+  update_turns(edit @queues, edit @turns, @holds, @level, chosen, changed)
   Started { ticket: Ticket { queue: chosen, serial }, request }
 }
 
@@ -302,12 +313,13 @@ pub fn FairQueue.finish(edit self, ticket: Ticket, used: Work) fails NotRunning 
     }
   }
 
-  // Only this request ends, and only its own queue moves.
-  claim @has_same_accounts(before, except: ticket.queue)
+  // Only this request ends, and only its own queue moves, except that any which it releases skips.
+  claim @has_only_skipped(before, except: ticket.queue)
   claim if succeeds {
-    (now, was) = (@queues[ticket.queue].account, before.queues[ticket.queue].account)
-    any at, run in was.running {
-      run.serial == ticket.serial and now.is_after_finish(was, at, used)
+    (now, was) = (@queues[ticket.queue], before.queues[ticket.queue])
+    skip = if now.is_ready and not was.is_ready { before.level } else { 0 }
+    any at, run in was.account.running {
+      run.serial == ticket.serial and now.account.is_after_finish(was.account, at, used, skip)
     }
   }
 
@@ -318,12 +330,8 @@ pub fn FairQueue.finish(edit self, ticket: Ticket, used: Work) fails NotRunning 
   changed = record(edit @holds, queue.account.running[at].caller, :finish)
   queue.account.finish(at, used)
   @running -= 1
-  @turns.set(ticket.queue, queue.turn(ticket.queue))
   @furthest = max(@furthest, queue.account.settled)
-  if @holds is some(holds) {
-    follow_holds(edit @queues, edit @turns, holds, changed, @level)
-  }
-
+  update_turns(edit @queues, edit @turns, @holds, @level, ticket.queue, changed)
   @level_if_idle()
 }
 
@@ -334,7 +342,7 @@ pub fn FairQueue.cancel(edit self, ticket: Ticket) -> T? {
   spec line = before.line(ticket.queue)
 
   claim (result is none) == every entry in line { entry.serial != ticket.serial }
-  claim @has_same_accounts(before, except: none) and @has_same_lines(before, except: ticket.queue)
+  claim @has_only_skipped(before, except: none) and @has_same_lines(before, except: ticket.queue)
   claim if result is some(request) {
     any at in 0..line.size {
       line[at].serial == ticket.serial
@@ -351,11 +359,7 @@ pub fn FairQueue.cancel(edit self, ticket: Ticket) -> T? {
   Waiting { caller, request, .. } = queue.remove(try queue.find(ticket.serial))
   changed = record(edit @holds, caller, :cancel(ticket.queue, ticket.serial))
   @waiting -= 1
-  @turns.set(ticket.queue, queue.turn(ticket.queue))
-  if @holds is some(holds) {
-    follow_holds(edit @queues, edit @turns, holds, changed, @level)
-  }
-
+  update_turns(edit @queues, edit @turns, @holds, @level, ticket.queue, changed)
   @level_if_idle()
   request
 }
@@ -517,44 +521,121 @@ fn FairQueue.load(self, queue: Size) -> Micros {
   plus(excess(@queues[queue].account.position, @level), @queues[queue].waiting_work)
 }
 
+// Returns the place in a ready queue of the request that goes next.
+fn FairQueue.next_in(self, queue: Size) -> Size {
+  proved require queue < @queues.size and @queues[queue].is_ready
+  claim result == @oldest_not_held(queue) and result < @line(queue).size
+  claim if @holds is some(holds) {
+    entry = @line(queue)[result]
+    holds.allows(entry.caller, :start(queue, entry.serial))
+  } else {
+    result == 0
+  }
+
+  proof ready_unless_held(self, queue)
+  proof holds_agree(self)
+  holds = @holds else return 0
+  at = @queues[queue].first_not_held(holds)
+  spec next = @queues[queue].waiting[at]
+  prove @queues[queue].has(next.caller, next.serial)
+  prove holds.is_waiting(next.caller, queue, next.serial)
+  at
+}
+
 // Once nothing is waiting or running, no queue is owed a turn, so they all start even again.
 fn FairQueue.level_if_idle(edit self) {
+  claim identical(self, FairQueue { ..old self, level: @level }) and @level >= old @level
+  claim @is_level_after(old self)
+  claim every queue in @queues { not queue.is_ready or @level == old @level }
+
+  proof even_when_idle(self)
   if @waiting == 0 and @running == 0 { @level = max(@level, @furthest) }
 }
 
+// Returns the queues in which that may have changed whether every request is held.
 fn record(edit holds: Holds?, caller: Str, event: Event) -> List<Size> {
+  proved require if holds is some(kept) { kept.allows(caller, event) }
+
   if edit holds is some(kept) { kept.record(caller, event) } else { [] }
 }
 
-// Puts each of the `changed` queues in line or takes it out, if it has opened or closed.
-fn follow_holds<T: Owned>(
+// Updates the turn of the queue that `moved`, and of any of the `others` that has become ready or
+// stopped being so.
+fn update_turns<T: Owned>(
   edit queues: List<Queue<T>>,
   edit turns: Turns,
-  holds: Holds,
-  changed: [Size],
+  holds: Holds?,
   level: Micros,
+  moved: Size,
+  others: [Size],
 ) {
-  for number in changed {
-    edit queue = queues[number]
-    if queue.is_ready == holds.is_open(number) { continue }
-    queue.set_ready(holds.is_open(number), level)
-    turns.set(number, queue.turn(number))
+  proved require turns.size == queues.size and moved < queues.size
+  proved require if holds is some(kept) { kept.size() == queues.size }
+  proved require every number in others { number < queues.size }
+  proved require every number, queue in queues {
+    number == moved
+      or (queue.is_placed_at(turns.turn_of(number))
+        and (others.has(number) or queue.is_ready == queue.should_be_ready(number, holds)))
+  }
+
+  claim has_same_requests(queues, old queues) and turns.size == queues.size
+  claim every number, queue in queues {
+    queue.is_after_update((old queues)[number], level)
+      and queue.is_placed_at(turns.turn_of(number))
+      and queue.is_ready == queue.should_be_ready(number, holds)
+  }
+
+  queues[moved].update_turn(moved, edit turns, holds, level)
+  for at, other in others {
+    invariant has_same_requests(queues, old queues) and turns.size == queues.size
+    invariant every number, queue in queues {
+      queue.is_placed_at(turns.turn_of(number))
+        and if queue.is_ready == queue.should_be_ready(number, holds) {
+          queue.is_after_update((old queues)[number], level)
+        } else {
+          others[at..].has(number) and identical(queue, (old queues)[number])
+        }
+    }
+
+    edit queue = queues[other]
+    if queue.is_ready != queue.can_start(other, holds) {
+      queue.update_turn(other, edit turns, holds, level)
+    }
   }
 }
 
-// A queue can't save up turns while it has nothing that could start.
-fn Queue.set_ready(edit self, is_ready: Bool, level: Micros) {
+fn Queue.update_turn(edit self, number: Size, edit turns: Turns, holds: Holds?, level: Micros) {
+  proved require number < turns.size and if holds is some(kept) { number < kept.size() }
+
+  // A queue can't save up turns while it has nothing that could start.
+  is_ready = @can_start(number, holds)
   if is_ready and not @is_ready { @account.skip_to(level) }
   @is_ready = is_ready
+  turns.set(number, @turn(number))
+}
+
+fn Queue.can_start(self, number: Size, holds: Holds?) -> Bool {
+  proved require if holds is some(kept) { number < kept.size() }
+
+  if holds is some(kept) { kept.is_open(number) } else { not @waiting.is_empty() }
 }
 
 fn Queue.first_not_held(self, holds: Holds) -> Size {
+  proved require @is_in_order()
+  proved require any entry in @waiting.items() { not holds.holds_back(entry.caller, entry.serial) }
+  claim result < @waiting.size
+    and not holds.holds_back(@waiting[result].caller, @waiting[result].serial)
+  claim every i in 0..result { holds.holds_back(@waiting[i].caller, @waiting[i].serial) }
+
   for at, entry in @waiting {
+    invariant every i in 0..at { holds.holds_back(@waiting[i].caller, @waiting[i].serial) }
+
     // What follows a held request from the same caller is held too, and needs no lookup.
     if at > 0 and entry.caller == @waiting[at - 1].caller { continue }
     if not holds.is_held(entry.caller, entry.serial) { return at }
   }
 
+  prove false  // This is never reached.
   panic("every request is held in a queue that's ready")
 }
 
@@ -562,6 +643,17 @@ fn Queue.first_not_held(self, holds: Holds) -> Size {
 fn Waiting.weight(self) -> Int { max(@estimate.micros(), 1) }
 
 fn Queue.push(edit self, take entry: Waiting<T>) {
+  spec before = old self
+
+  claim identical(@waiting.items(), before.waiting.items() + [old entry])
+  claim identical(self, Queue { ..before, waiting: @waiting, waiting_work: @waiting_work })
+  claim every name: Text {
+    every serial: Int {
+      @has(name, serial)
+        == (before.has(name, serial) or (name == old entry.caller and serial == old entry.serial))
+    }
+  }
+
   @waiting_work += entry.weight()
   @waiting.push_back(entry)
 }
@@ -577,10 +669,26 @@ fn Queue.remove(edit self, at: Size) -> Waiting<T> {
   }
 
   claim identical(self, Queue { ..before, waiting: @waiting, waiting_work: @waiting_work })
+  claim before.has(result.caller, result.serial)
+  claim if before.is_in_order() {
+    every name: Text {
+      every serial: Int {
+        @has(name, serial)
+          == (before.has(name, serial) and not (name == result.caller and serial == result.serial))
+      }
+    }
+  }
 
   entry = @waiting.remove(at)
   @waiting_work -= entry.weight()
-  if @waiting.is_empty() { @is_ready = false }
+  prove every i in 0..before.waiting.size {
+    i == at or identical(@waiting[if i < at { i } else { i - 1 }], before.waiting[i])
+  }
+
+  prove every i in 0..before.waiting.size {
+    i == at or @has(before.waiting[i].caller, before.waiting[i].serial)
+  }
+
   entry
 }
 
@@ -659,6 +767,7 @@ spec fn Queue.has_nothing_new(self, before: Queue<T>) -> Bool {
     waiting_work: @waiting_work,
     account: @account,
     since: @since,
+    is_ready: @is_ready,
   })
 }
 
@@ -676,6 +785,15 @@ spec fn Queue.is_all_after(self, serial: Int) -> Bool {
   every i in 0..@waiting.size { serial < @waiting[i].serial }
 }
 
+// Whether the running requests are older than `serial`, and none is also waiting or there twice.
+spec fn Queue.has_started_once(self, serial: Int) -> Bool {
+  every i, run in @account.running {
+    run.serial < serial
+      and every j in 0..@waiting.size { @waiting[j].serial != run.serial }
+      and every j in 0..i { @account.running[j].serial != run.serial }
+  }
+}
+
 // Whether the running requests are in order, and older than `serial` and any that's waiting.
 spec fn Queue.has_started_in_order(self, serial: Int) -> Bool {
   every i, run in @account.running {
@@ -691,6 +809,26 @@ spec fn FairQueue.has_same_accounts(self, before: FairQueue<T>, except: Int?) ->
   }
 }
 
+// Whether the queues that have become ready have skipped to the level, and no other has moved.
+spec fn FairQueue.has_only_skipped(self, before: FairQueue<T>, except: Int?) -> Bool {
+  every number in 0..@queues.size {
+    number == except or @queues[number].has_only_skipped(before.queues[number], before.level)
+  }
+}
+
+spec fn Queue.has_only_skipped(self, before: Queue<T>, level: Int) -> Bool {
+  if @is_ready and not before.is_ready {
+    @account.is_after_skip(before.account, level)
+  } else {
+    identical(@account, before.account)
+  }
+}
+
+spec fn Queue.is_after_update(self, before: Queue<T>, level: Int) -> Bool {
+  identical(self, Queue { ..before, account: @account, is_ready: @is_ready })
+    and @has_only_skipped(before, level)
+}
+
 // The level stays where it was, unless nothing is waiting or running. Then no queue is ahead of it.
 spec fn FairQueue.is_level_after(self, before: FairQueue<T>) -> Bool {
   if @waiting == 0 and @running == 0 {
@@ -701,11 +839,7 @@ spec fn FairQueue.is_level_after(self, before: FairQueue<T>) -> Bool {
 }
 
 spec fn Queue.is_placed_at(self, turn: Turn?) -> Bool {
-  if turn is some(place) {
-    @waiting.size > 0 and place.work == @account.position
-  } else {
-    @waiting.size == 0
-  }
+  if turn is some(place) { @is_ready and place.work == @account.position } else { not @is_ready }
 }
 
 spec fn FairQueue.exact_load(self, queue: Int) -> Int {
@@ -733,10 +867,10 @@ spec fn FairQueue.has_same_lines(self, before: FairQueue<T>, except: Int?) -> Bo
   }
 }
 
-// Whether something is waiting in this queue, and in none whose position is lower.
+// Whether this queue has a request that isn't held, and none whose position is lower has.
 spec fn FairQueue.is_next(self, queue: Int) -> Bool {
-  @line(queue).size > 0 and every other in @queues {
-    other.waiting.size == 0 or @queues[queue].account.position <= other.account.position
+  0 <= queue < @queues.size and @has_one_not_held(queue) and every number, other in @queues {
+    not @has_one_not_held(number) or @queues[queue].account.position <= other.account.position
   }
 }
 

@@ -9,6 +9,7 @@ pub type Event = submit(Size, Int) | start(Size, Int) | cancel(Size, Int) | fini
 
 // One caller's requests. A lane has the serials of those that wait in one queue, oldest first.
 type Sender { running: Size = 0, lanes: Map<Size, Deque<Int>> = Map() }
+  claim every _, lane in @lanes { lane.size > 0 and is_rising(lane.items()) }
 
 // A queue is open if it has a request that isn't held.
 pub type Holds {
@@ -16,45 +17,158 @@ pub type Holds {
   senders: Map<Text, Sender>,  // Has just the callers with something waiting or running.
   openers: List<Size>,         // For each queue, how many callers have such a request in it.
 }
+  claim every _, sender in @senders { sender.running <= @limit and not sender.is_idle() }
+  claim every _, sender in @senders {
+    every queue, _ in sender.lanes { queue < @openers.size }
+  }
+  claim every queue in 0..@openers.size {
+    @openers[queue] == @senders.values().count(sender => sender.opens(queue, @limit))
+  }
+
+  // A new field that could grow with the callers is refused here.
+  claim every pub method {
+    identical(self, Holds { ..old self, senders: @senders, openers: @openers })
+      and @openers.size == (old @openers).size
+  }
 
 pub fn Holds.new(limit: Count, queues: Size) -> Holds {
+  claim result.limit == limit and result.size() == queues
+  claim every name: Text { not result.knows(name) }
+
   Holds { limit, senders: Map(), openers: List.filled(queues, 0) }
 }
 
 pub fn Holds.is_held(self, caller: Str, serial: Int) -> Bool {
+  claim result == @holds_back(caller, serial)
+
   @senders.get(caller) is some(sender) and sender.is_held(serial, @limit)
 }
 
 pub fn Holds.is_open(self, queue: Size) -> Bool {
   require queue < @openers.size
+  claim result == @has_opener(queue)
 
   @openers[queue] > 0
 }
 
 // Returns the queues that may have opened or closed as a result.
 pub fn Holds.record(edit self, caller: Str, event: Event) -> List<Size> {
-  edit sender = @senders.get_or_insert(caller, Sender {})
-  before = sender.open_queues(@limit)
-  sender.record(event)
-  after = sender.open_queues(@limit)
-  if sender.running == 0 and sender.lanes.is_empty() { @senders.swap_remove(caller) }
+  proved require @allows(caller, event)
+  spec before = old self
 
-  for queue in before { @openers[queue] -= 1 }
-  for queue in after { @openers[queue] += 1 }
-  before + after
+  claim @limit == before.limit and @size() == before.size()
+  claim every name: Text {
+    @running_from(name)
+      == before.running_from(name) + if name == caller { event.starts() } else { 0 }
+  }
+
+  claim every name: Text {
+    every queue in 0..@size() {
+      every serial: Int {
+        @is_waiting(name, queue, serial)
+          == if name == caller and event.is_about(queue, serial) {
+            event is :submit(_, _)
+          } else {
+            before.is_waiting(name, queue, serial)
+          }
+      }
+    }
+  }
+
+  claim every queue in result { queue < @size() }
+  claim every queue in 0..@size() {
+    result.has(queue) or @has_opener(queue) == before.has_opener(queue)
+  }
+
+  claim every queue in 0..@size() {
+    event.may_change(queue, before.has_opener(queue), @has_opener(queue))
+  }
+
+  edit sender = @senders.get_or_insert(caller, Sender {})
+  were_open = sender.open_queues(@limit)
+  sender.record(event, @limit)
+  are_open = sender.open_queues(@limit)
+  if sender.is_idle() { @senders.swap_remove(caller) }
+
+  recount(edit @openers, were_open, are_open)
+  were_open + are_open
+}
+
+fn recount(edit openers: List<Size>, were_open: [Size], are_open: [Size]) {
+  proved require were_open.all_distinct(queue => queue) and are_open.all_distinct(queue => queue)
+  proved require every queue in were_open { queue < openers.size and openers[queue] > 0 }
+  proved require every queue in are_open { queue < openers.size }
+  claim openers.size == (old openers).size
+  claim every queue in 0..openers.size {
+    openers[queue] == (old openers)[queue] - Int(were_open.has(queue)) + Int(are_open.has(queue))
+  }
+
+  for at, closed in were_open {
+    invariant every queue in 0..openers.size {
+      openers[queue] == (old openers)[queue] - Int(were_open[..at].has(queue))
+    }
+
+    openers[closed] -= 1
+  }
+
+  for at, opened in are_open {
+    invariant every queue in 0..openers.size {
+      openers[queue]
+        == (old openers)[queue] - Int(were_open.has(queue)) + Int(are_open[..at].has(queue))
+    }
+
+    openers[opened] += 1
+  }
 }
 
 // A caller's last place is kept for its oldest request, or newer ones could take it forever.
 fn Sender.is_held(self, serial: Int, limit: Count) -> Bool {
+  claim result == @holds_back(serial, limit)
+
   @running >= limit or (@running == limit - 1 and @lanes.any((_, lane) => lane[0] < serial))
 }
 
 // If the first request of a lane is held, so are the rest.
 fn Sender.open_queues(self, limit: Count) -> List<Size> {
-  @lanes.filter_map((queue, lane) => if @is_held(lane[0], limit) { none } else { queue })
+  claim result.all_distinct(queue => queue)
+  claim every queue: Size { result.has(queue) == @opens(queue, limit) }
+
+  var open = List<Size>()
+  for queue, lane in @lanes {
+    invariant open.all_distinct(each => each)
+    invariant every each: Size {
+      open.has(each) == (@opens(each, limit) and not _rest.has(each))
+    }
+
+    if not @is_held(lane[0], limit) { open.push(queue) }
+  }
+
+  open
 }
 
-fn Sender.record(edit self, event: Event) {
+fn Sender.is_idle(self) -> Bool { @running == 0 and @lanes.is_empty() }
+
+fn Sender.record(edit self, event: Event, limit: Count) {
+  proved require @allows(event, limit)
+  spec before = old self
+
+  claim identical(self, Sender { ..before, running: @running, lanes: @lanes })
+  claim @running == before.running + event.starts()
+  claim every queue: Size {
+    every serial: Int {
+      @is_waiting(queue, serial)
+        == if event.is_about(queue, serial) {
+          event is :submit(_, _)
+        } else {
+          before.is_waiting(queue, serial)
+        }
+    }
+  }
+
+  claim every queue: Size {
+    event.may_change(queue, before.opens(queue, limit), @opens(queue, limit))
+  }
+
   match event {
     :submit(queue, serial) => @lanes.get_or_insert(queue, Deque()).push_back(serial)
     :start(queue, serial) => {
@@ -67,12 +181,25 @@ fn Sender.record(edit self, event: Event) {
 }
 
 fn Sender.remove(edit self, queue: Size, serial: Int) {
+  proved require @is_waiting(queue, serial)
+  spec before = old self
+  claim identical(self, Sender { ..before, lanes: @lanes })
+  claim every other: Size {
+    every each: Int {
+      @is_waiting(other, each)
+        == (before.is_waiting(other, each) and (other, each) != (queue, serial))
+    }
+  }
+
   edit lane = @lanes.get(queue) else not_recorded()
   lane.remove(place_in(lane, serial))
   if lane.is_empty() { @lanes.swap_remove(queue) }
 }
 
 fn place_in(lane: Deque<Int>, serial: Int) -> Size {
+  proved require lane.items().has(serial)
+  claim result < lane.size and lane[result] == serial
+
   for at, each in lane {
     if each == serial { return at }
   }
@@ -80,4 +207,112 @@ fn place_in(lane: Deque<Int>, serial: Int) -> Size {
   not_recorded()
 }
 
-fn not_recorded() -> never { panic("a request isn't in its caller's record") }
+fn not_recorded() -> never {
+  proved require false
+
+  panic("a request isn't in its caller's record")
+}
+
+// The claims are written in terms of these definitions, which are never compiled.
+
+pub spec fn Holds.size(self) -> Int { @openers.size }
+
+pub spec fn Holds.knows(self, caller: Str) -> Bool { @senders.has(caller) }
+
+pub spec fn Holds.has_opener(self, queue: Int) -> Bool {
+  0 <= queue < @openers.size and @openers[queue] > 0
+}
+
+pub spec fn Holds.running_from(self, caller: Str) -> Int { @senders.get(caller)?.running else 0 }
+
+pub spec fn Holds.is_waiting(self, caller: Str, queue: Size, serial: Int) -> Bool {
+  @senders.get(caller) is some(sender) and sender.is_waiting(queue, serial)
+}
+
+pub spec fn Holds.holds_back(self, caller: Str, serial: Int) -> Bool {
+  @senders.get(caller) is some(sender) and sender.holds_back(serial, @limit)
+}
+
+// Whether the event can happen now. A new request is the newest, and a held one can't start.
+pub spec fn Holds.allows(self, caller: Str, event: Event) -> Bool {
+  if event is :submit(queue, _) and queue >= @openers.size { return false }
+  if @senders.get(caller) is some(sender) {
+    sender.allows(event, @limit)
+  } else {
+    event is :submit(_, _)
+  }
+}
+
+spec fn Sender.allows(self, event: Event, limit: Count) -> Bool {
+  match event {
+    :submit(_, serial) => every queue: Size {
+      every older: Int {
+        if @is_waiting(queue, older) { older < serial }
+      }
+    }
+    :start(queue, serial) => @is_waiting(queue, serial) and not @holds_back(serial, limit)
+    :cancel(queue, serial) => @is_waiting(queue, serial)
+    :finish => @running > 0
+  }
+}
+
+spec fn Sender.is_waiting(self, queue: Size, serial: Int) -> Bool {
+  @lanes.get(queue) is some(lane) and lane.items().has(serial)
+}
+
+spec fn Sender.holds_back(self, serial: Int, limit: Count) -> Bool {
+  @running >= limit
+    or (@running == limit - 1 and any queue: Size {
+      any older: Int { @is_waiting(queue, older) and older < serial }
+    })
+}
+
+spec fn Sender.opens(self, queue: Size, limit: Count) -> Bool {
+  any serial: Int {
+    @is_waiting(queue, serial) and not @holds_back(serial, limit)
+  }
+}
+
+spec fn is_rising(serials: [Int]) -> Bool {
+  every i in 0..serials.size {
+    every j in 0..i { serials[j] < serials[i] }
+  }
+}
+
+pub spec fn Event.starts(self) -> Int { Int(self is :start(_, _)) - Int(self is :finish) }
+
+pub spec fn Event.is_about(self, queue: Int, serial: Int) -> Bool {
+  match self {
+    :submit(its_queue, its_serial)
+      | :start(its_queue, its_serial)
+      | :cancel(its_queue, its_serial) => its_queue == queue and its_serial == serial
+    :finish => false
+  }
+}
+
+// A new request can only open its own queue, and one that starts can't open any.
+pub spec fn Event.may_change(self, queue: Int, was_open: Bool, is_open: Bool) -> Bool {
+  match self {
+    :submit(joined, _) => is_open == was_open or (is_open and queue == joined)
+    :start(_, _) => was_open or not is_open
+    :cancel(_, _) | :finish => true
+  }
+}
+
+pub proof fn holds_back_means(holds: Holds, caller: Str, serial: Int) {
+  claim holds.running_from(caller) <= holds.limit
+  claim holds.holds_back(caller, serial)
+    == (holds.running_from(caller) == holds.limit
+      or (holds.running_from(caller) == holds.limit - 1 and any queue in 0..holds.size() {
+        any older: Int { holds.is_waiting(caller, queue, older) and older < serial }
+      }))
+}
+
+pub proof fn has_opener_means(holds: Holds, queue: Size) {
+  require queue < holds.size()
+  claim holds.has_opener(queue) == any name: Text {
+    any serial: Int {
+      holds.is_waiting(name, queue, serial) and not holds.holds_back(name, serial)
+    }
+  }
+}

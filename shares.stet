@@ -4,8 +4,9 @@ part of fairqueue
 // Anything that a user can do to change a FairQueue. A new method that edits one needs a case here.
 internal type Call = submit(Text, Work) | dispatch | finish(Ticket, Work) | cancel(Ticket)
 
-// Makes the `earlier` calls on a new FairQueue, and then the `later` ones for as long as something
-// is waiting in the queue `mine`. Returns how much more work `other` finished in that time.
+// Makes the `earlier` calls on a new FairQueue, and then the `later` ones for as long as the queue
+// `mine` is ready, which held.stet proves to mean that it has a request that isn't held. Returns
+// how much more work `other` finished in that time.
 //
 // A round is `concurrency` requests of the longest kind. The bound doesn't depend on how many calls
 // there are, and each request counts for at least a microsecond, so `mine` always gets its turn.
@@ -40,18 +41,18 @@ internal fn lead_over_waiting_queue(
     invariant ours >= 0 and theirs - ours <= 4 * round
 
     // `mine` began at most a round ahead, and only its own work takes it further.
-    invariant jobs.queues[mine].waiting.size == 0
+    invariant not jobs.queues[mine].is_ready
       or jobs.queues[mine].account.settled <= start + round + ours
 
-    // `other` pays for all of its work, from at most a round behind. Until a request joins it, it
+    // `other` pays for all of its work, from at most a round behind. Until it becomes ready, it
     // can only finish what it had started.
     invariant paid(jobs.queues[other].account, longest) >= start - round + theirs
-      or (jobs.queues[other].waiting.size == 0
+      or (not jobs.queues[other].is_ready
         and theirs + most_in(jobs.queues[other].account, longest) <= round)
 
     proof within_a_round(jobs, mine, longest)
     proof within_a_round(jobs, other, longest)
-    if jobs.usage(mine).waiting == 0 { break }
+    if not jobs.queues[mine].is_ready { break }
     if make_call(edit jobs, call, longest) is some((queue, work)) {
       if queue == mine { ours = plus(ours, work) }
       if queue == other { theirs = plus(theirs, work) }
@@ -109,18 +110,25 @@ fn try_finish(
   jobs.finish(ticket, used) catch _ { return none }
   spec now = jobs.queues[ticket.queue].account
   spec was = before.queues[ticket.queue].account
+  spec skip = if jobs.queues[ticket.queue].is_ready and not before.queues[ticket.queue].is_ready {
+    before.level
+  } else {
+    0
+  }
+
   prove every at in 0..was.running.size {
-    if now.is_after_finish(was, at, used) {
+    if now.is_after_finish(was, at, used, skip) {
       paid(now, longest) >= paid(was, longest) + max(used.micros(), 1)
     }
   } by {
-    finish_pays(now, was, at, used, longest)
+    finish_pays(now, was, at, used, skip, longest)
   }
 
   prove most_in(now, longest) == most_in(was, longest) - longest.micros()
-  prove now.settled <= was.settled + max(used.micros(), 1)
+  prove now.settled <= max(was.settled + max(used.micros(), 1), skip)
   prove paid(now, longest) >= paid(was, longest) + max(used.micros(), 1)
   prove jobs.has_estimates_within(longest)
+  proof all_within_a_round(jobs, longest)
   (ticket.queue, max(used.micros(), 1))
 }
 
@@ -129,6 +137,7 @@ fn try_cancel(edit jobs: FairQueue<Int>, ticket: Ticket, longest: Work) {
   claim jobs.is_balanced(longest) and jobs.follows_fairly(old jobs, none, longest)
 
   _ = jobs.cancel(ticket)
+  proof all_within_a_round(jobs, longest)
 }
 
 // What one call may do to each queue, given the queue and the work of any request that it finished.
@@ -143,11 +152,11 @@ spec fn FairQueue.follows_fairly(
     work = if finished is some((queue, amount)) and queue == number { amount } else { 0 }
     work >= 0
       and paid(now.account, longest) >= paid(was.account, longest) + work
-      and if was.waiting.size > 0 {
+      and if was.is_ready {
         now.account.settled <= was.account.settled + work
       } else {
         most_in(now.account, longest) + work <= most_in(was.account, longest)
-          and (now.waiting.size == 0 or now.account.position >= before.level)
+          and (not now.is_ready or now.account.position >= before.level)
       }
   }
 }
@@ -160,12 +169,12 @@ internal spec fn Call.is_within(self, longest: Work) -> Bool {
 }
 
 // Whether no queue can get more than a round ahead of the level by finishing what it has started,
-// and none that's waiting is more than a round behind it.
+// and none that's ready is more than a round behind it.
 spec fn FairQueue.is_balanced(self, longest: Work) -> Bool {
   round = @limits.concurrency * longest.micros()
   @has_estimates_within(longest) and every queue in @queues {
     queue.account.settled + most_in(queue.account, longest) <= @level + round
-      and (queue.waiting.size == 0 or @level <= paid(queue.account, longest) + round)
+      and (not queue.is_ready or @level <= paid(queue.account, longest) + round)
   }
 }
 
@@ -195,9 +204,9 @@ spec fn highest_start(bases: [Micros], longest: Work, least: Int) -> Int {
   max(highest_start(bases[..last], longest, least), bases[last] - last * longest.micros())
 }
 
-proof fn finish_pays(now: Account, was: Account, at: Int, used: Work, longest: Work) {
+proof fn finish_pays(now: Account, was: Account, at: Int, used: Work, skip: Int, longest: Work) {
   require used <= longest and longest > 0s
-  claim if now.is_after_finish(was, at, used) {
+  claim if now.is_after_finish(was, at, used, skip) {
     paid(now, longest) >= paid(was, longest) + max(used.micros(), 1)
   }
 }

@@ -1,0 +1,124 @@
+// Says which requests are held, in terms of the queues alone, and proves that a FairQueue's `holds`
+// agrees. Nothing here runs in a user's program.
+part of fairqueue
+
+spec fn FairQueue.is_held(self, caller: Str, serial: Int) -> Bool {
+  opaque
+  limit = @limits.caller_concurrency else return false
+  running = @running_from(caller)
+  running == limit or (running == limit - 1 and @has_older(caller, serial))
+}
+
+spec fn FairQueue.has_older(self, caller: Str, serial: Int) -> Bool {
+  any queue in 0..@queues.size {
+    any older: Int { @queues[queue].has(caller, older) and older < serial }
+  }
+}
+
+// Whether this request is waiting in the queue.
+spec fn Queue.has(self, caller: Str, serial: Int) -> Bool {
+  opaque
+  any i in 0..@waiting.size {
+    @waiting[i].caller == caller and @waiting[i].serial == serial
+  }
+}
+
+spec fn FairQueue.has_one_not_held(self, queue: Int) -> Bool {
+  opaque
+  any entry in @line(queue) { not @is_held(entry.caller, entry.serial) }
+}
+
+spec fn FairQueue.oldest_not_held(self, queue: Int) -> Int {
+  opaque
+  @line(queue).find_where(entry => not @is_held(entry.caller, entry.serial)) else 0
+}
+
+spec fn Queue.should_be_ready(self, number: Int, holds: Holds?) -> Bool {
+  if holds is some(kept) { kept.has_opener(number) } else { @waiting.size > 0 }
+}
+
+spec fn has_same_waiting<T: Owned>(holds: Holds, queues: [Queue<T>]) -> Bool {
+  every number in 0..queues.size {
+    every name: Text {
+      every serial: Int {
+        holds.is_waiting(name, number, serial) == queues[number].has(name, serial)
+      }
+    }
+  }
+}
+
+spec fn has_same_requests<T: Owned>(now: [Queue<T>], was: [Queue<T>]) -> Bool {
+  now.size == was.size
+    and now.sum(queue => queue.waiting.size) == was.sum(queue => queue.waiting.size)
+    and now.sum(queue => queue.account.running.size) == was.sum(queue => queue.account.running.size)
+    and every name: Text {
+      now.sum(queue => run_by(name, queue.account.running))
+        == was.sum(queue => run_by(name, queue.account.running))
+    }
+}
+
+proof fn holds_agree<T: Owned>(jobs: FairQueue<T>) {
+  claim every name: Text {
+    every serial: Int {
+      jobs.is_held(name, serial) == (jobs.holds is some(kept) and kept.holds_back(name, serial))
+    }
+  } by {
+    if jobs.holds is some(kept) { holds.holds_back_means(kept, name, serial) }
+  }
+}
+
+// A queue is ready exactly when it has a request that isn't held.
+proof fn ready_unless_held<T: Owned>(jobs: FairQueue<T>, queue: Size) {
+  require queue < jobs.queues.size
+  claim jobs.queues[queue].is_ready == jobs.has_one_not_held(queue)
+
+  holds_agree(jobs)
+  line = jobs.queues[queue]
+  if jobs.holds is some(kept) {
+    holds.has_opener_means(kept, queue)
+    prove every name: Text {
+      every serial: Int {
+        if kept.is_waiting(name, queue, serial) and not kept.holds_back(name, serial) {
+          jobs.has_one_not_held(queue)
+        }
+      }
+    } by {
+      prove line.has(name, serial)
+      prove not jobs.is_held(name, serial)
+      one_not_held(jobs, queue, name, serial)
+    }
+
+    prove every entry in jobs.line(queue) { line.has(entry.caller, entry.serial) }
+    prove every entry in jobs.line(queue) { kept.is_waiting(entry.caller, queue, entry.serial) }
+  }
+}
+
+proof fn one_not_held<T: Owned>(jobs: FairQueue<T>, queue: Size, caller: Str, serial: Int) {
+  require queue < jobs.queues.size and jobs.queues[queue].has(caller, serial)
+  require not jobs.is_held(caller, serial)
+  claim jobs.has_one_not_held(queue)
+}
+
+proof fn all_ready_unless_held<T: Owned>(jobs: FairQueue<T>) {
+  claim every queue in 0..jobs.queues.size {
+    jobs.queues[queue].is_ready == jobs.has_one_not_held(queue)
+  } by {
+    ready_unless_held(jobs, queue)
+  }
+}
+
+proof fn even_when_idle<T: Owned>(jobs: FairQueue<T>) {
+  claim if jobs.waiting == 0 and jobs.running == 0 {
+    every queue in jobs.queues {
+      not queue.is_ready and queue.account.position <= max(jobs.level, jobs.furthest)
+    }
+  }
+
+  all_ready_unless_held(jobs)
+  if jobs.waiting == 0 and jobs.running == 0 {
+    prove every queue in jobs.queues { queue.waiting.size == 0 }
+    prove every number in 0..jobs.queues.size { not jobs.has_one_not_held(number) }
+    prove every queue in jobs.queues { queue.account.running.size == 0 }
+    prove every queue in jobs.queues { queue.account.position == queue.account.settled }
+  }
+}

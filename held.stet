@@ -2,6 +2,35 @@
 // agrees. Nothing here runs in a user's program.
 part of fairqueue
 
+// Every FairQueue meets these laws, so they hold whatever calls have been made.
+
+pub proof fn keeps_each_caller_within_the_limit(jobs: FairQueue<Int>, caller: Text) {
+  claim if jobs.limits.caller_concurrency is some(limit) { jobs.running_from(caller) <= limit }
+
+  if jobs.holds is some(kept) { holds.holds_back_means(kept, caller, 0) }
+}
+
+// So if nothing is running, something that's waiting can start.
+pub proof fn holds_the_oldest_only_while_its_caller_runs(
+  jobs: FairQueue<Int>,
+  caller: Text,
+  serial: Int,
+) {
+  claim if jobs.is_held(caller, serial) and not jobs.has_older(caller, serial) {
+    jobs.running_from(caller) > 0
+  }
+}
+
+pub proof fn forgets_idle_callers(jobs: FairQueue<Int>, caller: Text) {
+  claim if jobs.holds is some(kept) and kept.knows(caller) {
+    jobs.running_from(caller) > 0 or any queue in jobs.queues {
+      any serial: Int { queue.has(caller, serial) }
+    }
+  }
+
+  if jobs.holds is some(kept) { holds.knows_means(kept, caller) }
+}
+
 spec fn FairQueue.is_held(self, caller: Str, serial: Int) -> Bool {
   opaque
   limit = @limits.caller_concurrency else return false

@@ -84,6 +84,16 @@ pub fn Holds.record(edit self, caller: Str, event: Event) -> List<Size> {
     event.may_change(queue, before.has_opener(queue), @has_opener(queue))
   }
 
+  // Once a caller's oldest request is released, nothing can hold it again.
+  claim every name: Text {
+    every serial: Int {
+      if before.is_released_oldest(name, serial)
+          and not (name == caller and event.ends_wait_of(serial)) {
+        @is_released_oldest(name, serial)
+      }
+    }
+  }
+
   edit sender = @senders.get_or_insert(caller, Sender {})
   were_open = sender.open_queues(@limit)
   sender.record(event, @limit)
@@ -169,6 +179,12 @@ fn Sender.record(edit self, event: Event, limit: Count) {
     event.may_change(queue, before.opens(queue, limit), @opens(queue, limit))
   }
 
+  claim every serial: Int {
+    if before.is_released_oldest(serial, limit) and not event.ends_wait_of(serial) {
+      @is_released_oldest(serial, limit)
+    }
+  }
+
   match event {
     :submit(queue, serial) => @lanes.get_or_insert(queue, Deque()).push_back(serial)
     :start(queue, serial) => {
@@ -233,6 +249,10 @@ pub spec fn Holds.holds_back(self, caller: Str, serial: Int) -> Bool {
   @senders.get(caller) is some(sender) and sender.holds_back(serial, @limit)
 }
 
+spec fn Holds.is_released_oldest(self, caller: Str, serial: Int) -> Bool {
+  @senders.get(caller) is some(sender) and sender.is_released_oldest(serial, @limit)
+}
+
 // Whether the event can happen now. A new request is the newest, and a held one can't start.
 pub spec fn Holds.allows(self, caller: Str, event: Event) -> Bool {
   if event is :submit(queue, _) and queue >= @openers.size { return false }
@@ -273,6 +293,16 @@ spec fn Sender.opens(self, queue: Size, limit: Count) -> Bool {
   }
 }
 
+spec fn Sender.is_released_oldest(self, serial: Int, limit: Count) -> Bool {
+  not @holds_back(serial, limit)
+    and (any queue: Size { @is_waiting(queue, serial) })
+    and every queue: Size {
+      every other: Int {
+        if @is_waiting(queue, other) { serial <= other }
+      }
+    }
+}
+
 spec fn is_rising(serials: [Int]) -> Bool {
   every i in 0..serials.size {
     every j in 0..i { serials[j] < serials[i] }
@@ -288,6 +318,10 @@ pub spec fn Event.is_about(self, queue: Int, serial: Int) -> Bool {
       | :cancel(its_queue, its_serial) => its_queue == queue and its_serial == serial
     :finish => false
   }
+}
+
+spec fn Event.ends_wait_of(self, serial: Int) -> Bool {
+  self is :start(_, its_serial) | :cancel(_, its_serial) and its_serial == serial
 }
 
 // A new request can only open its own queue, and one that starts can't open any.
@@ -314,5 +348,18 @@ pub proof fn has_opener_means(holds: Holds, queue: Size) {
     any serial: Int {
       holds.is_waiting(name, queue, serial) and not holds.holds_back(name, serial)
     }
+  }
+}
+
+pub proof fn knows_means(holds: Holds, caller: Str) {
+  claim if holds.knows(caller) {
+    holds.running_from(caller) > 0 or any queue in 0..holds.size() {
+      any serial: Int { holds.is_waiting(caller, queue, serial) }
+    }
+  }
+
+  if holds.senders.get(caller) is some(sender) and sender.lanes.size > 0 {
+    queue = sender.lanes.keys()[0]
+    prove holds.is_waiting(caller, queue, sender.lanes[queue][0])
   }
 }

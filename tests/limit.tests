@@ -135,3 +135,40 @@ test "a queue can't save up turns while every request in it is held" {
 
   expect service.jobs.cancel(service.tickets["A2"]) == "A2"
 }
+
+test "a released queue skips to the level, and wins a tie with one that has waited less" {
+  var service = Service(Limits { concurrency: 3, queues: 2, hand_size: 1, caller_concurrency: 1 })
+  service.submit("A1 A2 A3 B1 B2 B3 B4 B5")
+  expect service.drain() == "A1 B1"
+  for n in 1..=2 {
+    service.finish("B{n}")
+    expect service.drain() == "B{n + 1}"
+  }
+
+  // B's queue is at 30 ms and the level is at 20, so A's is released there, and not at 1.
+  service.finish("B3")
+  service.finish("A1", 1ms)
+  expect service.jobs.dispatch()?.request == "A2"
+  service.finish("A2", 11ms)
+  expect service.drain() == "B4 A3"
+
+  // Now A's is held first and released last, and both end up at 41 ms.
+  service.submit("A4")
+  service.finish("B4", 1ms)
+  expect service.drain() == "B5"
+  service.submit("B6")
+  service.finish("B5", 10ms)
+  service.finish("A3", 10ms)
+  expect service.drain() == "A4 B6"
+}
+
+test "a caller's newer requests can't keep its last place from one in a queue that's far ahead" {
+  var service = Service(Limits { concurrency: 4, queues: 2, hand_size: 2, caller_concurrency: 2 })
+  service.submit("A1 A2 A3 A4")
+  expect service.drain() == "A1 A2"
+  service.finish("A1", 1h)
+  service.submit("A5 A6")
+  expect service.queue_of("A3") == service.queue_of("A1")
+  expect service.queue_of("A5") == service.queue_of("A2")
+  expect service.drain() == "A3"
+}

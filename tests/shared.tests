@@ -4,17 +4,28 @@ import tasks
 shared port Jobs = FairQueue<Int>
 shared port Outcomes = Ledger { add, begin_work, end_work, snapshot }
 
-type Ledger { ids: List<Int> = [], at_work: Int = 0, most_at_work: Int = 0, used: Int = 0 }
+type Ledger {
+  ids: List<Int> = [],
+  at_work: List<Int> = [0, 0, 0, 0],  // For each caller.
+  most_at_work: Int = 0,
+  most_of_one_caller: Int = 0,
+  used: Int = 0,
+}
+
+fn caller_of(id: Int) -> Int {
+  if id == 24 { 3 } else { id % 3 }
+}
 
 fn Ledger.add(edit self, id: Int) { @ids.push(id) }
 
-fn Ledger.begin_work(edit self) {
-  @at_work += 1
-  @most_at_work = max(@most_at_work, @at_work)
+fn Ledger.begin_work(edit self, id: Int) {
+  @at_work[caller_of(id)] += 1
+  @most_at_work = max(@most_at_work, @at_work.sum())
+  @most_of_one_caller = max(@most_of_one_caller, @at_work[caller_of(id)])
 }
 
-fn Ledger.end_work(edit self, used: Duration) {
-  @at_work -= 1
+fn Ledger.end_work(edit self, id: Int, used: Duration) {
+  @at_work[caller_of(id)] -= 1
   @used += used.micros()
 }
 
@@ -29,7 +40,10 @@ fn client(id: Int) {
   ticket = Jobs.submit("caller {id % 3}", id, 1ms) catch full { return Outcomes.add(full.request) }
   changed.wake_all()
   _ = tasks.sleep(id % 5 * 1ms)
-  if Jobs.cancel(ticket) is some(request) { Outcomes.add(request) }
+  if Jobs.cancel(ticket) is some(request) {
+    Outcomes.add(request)
+    changed.wake_all()
+  }
 }
 
 // The workers may start so late that every client has given up, so one more request waits for them.
@@ -42,11 +56,11 @@ fn clients() {
 
 fn worker() {
   while changed.wait_for_item(() => Jobs.dispatch()) is :ok(started) {
-    Outcomes.begin_work()
+    Outcomes.begin_work(started.request)
     began = Clock.monotonic()
     _ = tasks.sleep(started.request % 4 * 1ms)
     used = Clock.monotonic() - began
-    Outcomes.end_work(used)
+    Outcomes.end_work(started.request, used)
     Outcomes.add(started.request)
     Jobs.finish(started.ticket, used) catch e { panic("{e}") }
     changed.wake_all()
@@ -57,8 +71,7 @@ fn worker() {
   }
 }
 
-test "when tasks share it, each request is refused, canceled or run, exactly once"
-    with Jobs = FairQueue<Int>.new(limits, "secret"), Outcomes = Ledger {} {
+fn serve_everyone() {
   // There are more workers than the limit, so that only the queue holds them back.
   simulate(() => tasks.cancel_when(clients, () => tasks.map_index(5, _ => worker())))
 
@@ -67,4 +80,16 @@ test "when tasks share it, each request is refused, canceled or run, exactly onc
   expect 1 <= ledger.most_at_work <= 2
   expect Jobs.waiting_count() == 0 and Jobs.running_count() == 0
   expect List.filled_by(4, queue => Jobs.usage(queue).charged).sum() == ledger.used
+}
+
+test "when tasks share it, each request is refused, canceled or run, exactly once"
+    with Jobs = FairQueue<Int>.new(limits, "secret"), Outcomes = Ledger {} {
+  serve_everyone()
+}
+
+test "that holds with a limit on each caller too, which none of them passes"
+    with Jobs = FairQueue<Int>.new(Limits { ..limits, caller_concurrency: 1 }, "secret"),
+      Outcomes = Ledger {} {
+  serve_everyone()
+  expect Outcomes.snapshot().most_of_one_caller == 1
 }

@@ -33,7 +33,7 @@ fn serve_crowd(edit jobs: FairQueue<Int>, crowd: Int) {
 }
 
 test "it holds no more after 16,000 callers than after 160" {
-  var jobs = FairQueue<Int>.new(limits, "secret")
+  var jobs = FairQueue<Int>.new(Limits { ..limits, caller_concurrency: each(none, 1, 2) }, "secret")
 
   // With a request that never finishes, nothing can be put off until the queue is idle.
   if each(false, true) {

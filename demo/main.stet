@@ -1,5 +1,6 @@
 // A service with twenty ordinary callers and one that floods it. It runs for a second with a single
-// queue, and then for a second with the same room split into hands.
+// queue, and then for a second with the same room split into hands. Then it meets a flood of slow
+// requests, first with no limit on how many of them may run at once, and then with one.
 import fairqueue { FairQueue, Limits, Report, Started }
 import tasks
 
@@ -59,25 +60,32 @@ fn Scoreboard.add_refused(edit self, caller: Str) { @score_of(caller).refused +=
 
 fn Scoreboard.snapshot(self) -> Scoreboard { self }
 
-// For a second, the flood asks for ten times the work that the service can do.
-fn make_traffic(customers: [Text]) {
+// For a second, the flood asks for at least ten times the work that the service can do.
+fn make_traffic(customers: [Text], flood_cost: Duration) {
   for tick in 0..200 {
-    for _ in 0..10 { send(flooder, 20ms) }
+    for _ in 0..10 { send(flooder, flood_cost) }
     send(customers[tick % customers.size], 4ms)
     _ = tasks.sleep(5ms)
   }
 }
 
-fn trial(limits: Limits, secret: [u8]) -> (Scoreboard, Report) {
+fn trial(limits: Limits, secret: [u8], flood_cost: Duration = 20ms) -> (Scoreboard, Report) {
   customers = List.filled_by(20, n => "customer {n + 1}")
   with Jobs = FairQueue<Job>.new(limits, secret), Scores = Scoreboard {} {
-    tasks.cancel_when(() => make_traffic(customers), serve)
-    (Scores.snapshot(), Jobs.report(flood_size: 20, others: customers))
+    // The report is taken while the service is still running.
+    report = tasks.cancel_when(() => {
+      make_traffic(customers, flood_cost)
+      Jobs.report(flood_size: 20, others: customers)
+    }, serve)
+
+    (Scores.snapshot(), report)
   }
 }
 
 const one_queue = Limits { concurrency: 4, queues: 1, hand_size: 1, queue_length: 640 }
 const in_hands = Limits { concurrency: 4, queues: 64, hand_size: 4, queue_length: 10 }
+const with_limit = Limits { ..in_hands, caller_concurrency: 2 }
+const slow = 400ms
 
 fn print_scores(title: Str, scores: Scoreboard) {
   Console.print(title)
@@ -89,17 +97,29 @@ fn print_scores(title: Str, scores: Scoreboard) {
   }
 }
 
-fn main() {
-  secret = Random.bytes(16)
-  print_scores("One queue of 640", trial(one_queue, secret).0)
-  (scores, report) = trial(in_hands, secret)
-  print_scores("64 queues of 10, in hands of 4", scores)
+fn print_report(report: Report) {
   for flood in report.floods {
-    Console.print("{flood.name} is flooding queues {flood.hand}, with {flood.waiting} waiting")
+    Console.print(
+      "{flood.name} is flooding queues {flood.hand}, "
+        + "with {flood.waiting} waiting and {flood.running} running"
+    )
   }
 
   for neighbor in report.neighbors {
     outlook = if neighbor.is_trapped { "has no others" } else { "can go around" }
     Console.print("  {neighbor.name} shares {neighbor.shared}, and {outlook}")
   }
+}
+
+fn main() {
+  secret = Random.bytes(16)
+  print_scores("One queue of 640", trial(one_queue, secret).0)
+  (scores, report) = trial(in_hands, secret)
+  print_scores("64 queues of 10, in hands of 4", scores)
+  print_report(report)
+
+  print_scores("The same, when the flood's requests take {slow}", trial(in_hands, secret, slow).0)
+  (limited_scores, limited_report) = trial(with_limit, secret, slow)
+  print_scores("And with at most 2 of the 4 places for each caller", limited_scores)
+  print_report(limited_report)
 }

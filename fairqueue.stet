@@ -336,7 +336,8 @@ pub fn FairQueue.finish(edit self, ticket: Ticket, used: Work) fails NotRunning 
 }
 
 // Takes back a request that's still waiting, as when its caller has given up. It costs its queue
-// nothing. Returns none if the request has already started or been canceled.
+// nothing, but may release a held request, so dispatch afterward. Returns none if the request has
+// already started or been canceled.
 pub fn FairQueue.cancel(edit self, ticket: Ticket) -> T? {
   spec before = old self
   spec line = before.line(ticket.queue)
@@ -560,8 +561,8 @@ fn record(edit holds: Holds?, caller: Str, event: Event) -> List<Size> {
 }
 
 // Updates the turn of the queue that `moved`, and of any of the `others` that has become ready or
-// stopped being so.
-fn update_turns<T: Owned>(
+// stopped being so. It's inline so that it costs next to nothing when there's no limit.
+inline fn update_turns<T: Owned>(
   edit queues: List<Queue<T>>,
   edit turns: Turns,
   holds: Holds?,

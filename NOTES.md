@@ -17,7 +17,7 @@
 - A queue is full when `queue_length` requests are waiting in it. Running ones don't count, and a request needs room to wait even if it could start at once.
 - A queue's weight is the estimates of its waiting requests, plus however far its position is ahead of the level. It trusts the estimates, but a waiting request weighs at least a microsecond.
 - With `caller_concurrency`, a waiting request is held if its caller has that many running, or is one short and has an older request waiting in any queue. A held request doesn't start, even if places are idle.
-- A held request takes room, weighs on its queue, counts toward a flood and can be canceled.
+- A held request takes room, weighs on its queue, counts toward a flood and can be canceled. Canceling a caller's oldest request may release its next.
 - Of the queues with a request that isn't held, the one with the lowest position starts its oldest such request.
 - Of equally light queues, a request joins the first in its hand. Of queues with equal positions, the one that has waited longest goes first, counting from its last turn or from when it was last empty.
 - A queue that's empty, or in which every request is held, can't save up turns. When it next has a request that isn't held, it skips ahead to the level that the turns have reached, which leaves out estimates. Skipping never changes its charge.

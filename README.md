@@ -29,45 +29,58 @@ fn main() {
 }
 ```
 
-[demo/main.stet](demo/main.stet) is a service whose tasks share one FairQueue through a port, and is the one to copy for a server. It puts the same flood through a single queue and then through hands. Build it with `stet build demo/main.stet -o tmp/demo`.
+[demo/main.stet](demo/main.stet) is a service whose tasks share one FairQueue through a port, and is the one to copy for a server. It puts the same flood through a single queue and then through hands, and then shows `caller_concurrency` against a slow flood. Build it with `stet build demo/main.stet -o tmp/demo`.
 
 ## Calls
 | Call | What it does |
 |-|-|
-| `FairQueue<T>.new(limits, secret)` | `Limits` has `concurrency`, `queues` (128), `hand_size` (6) and `queue_length` (50). Each is at least 1, and a hand can't be larger than `queues`. The secret stops callers from choosing their neighbors. |
+| `FairQueue<T>.new(limits, secret)` | `Limits` has `concurrency`, `queues` (128), `hand_size` (6), `queue_length` (50) and the optional `caller_concurrency`. Each is at least 1, a hand can't be larger than `queues`, and `caller_concurrency` can't be more than `concurrency`. The secret stops callers from choosing their neighbors. |
 | `submit(caller, request, estimate)` | Queues a request and returns its ticket. If the whole hand is full, it fails with `Full`, which holds the request. |
-| `dispatch()` | Returns the next request and its ticket, and charges its queue the estimate. It returns none if nothing is waiting or `concurrency` requests are running. |
+| `dispatch()` | Returns the next request and its ticket, and charges its queue the estimate. It returns none if nothing is waiting, every waiting request is held, or `concurrency` requests are running. |
 | `finish(ticket, used)` | Replaces the estimate with the work that was used, and lets another request run. It fails with `NotRunning` for a ticket that hasn't started or has already finished. |
 | `cancel(ticket)` | Takes back a request that's still waiting, or returns none. |
-| `report(flood_size, others)` | Lists the floods, which are the callers with at least `flood_size` requests waiting, and their neighbors. For each neighbor, it says which queues are shared and whether that's all of its hand. It covers callers with a request waiting or running, and any that you name in `others`. |
+| `report(flood_size, others)` | Lists the floods, which are the callers with at least `flood_size` requests waiting, and their neighbors. For each flood, it says how many are waiting and running. For each neighbor, it says which queues are shared and whether that's all of its hand. It covers callers with a request waiting or running, and any that you name in `others`. To print it whole, write `"{report}"`. |
 | `hand_of(caller)`, `usage(queue)`, `waiting_count()`, `running_count()` | Show a caller's queues, a queue's length and charges in microseconds, and the totals. |
 
 - Finish every request that starts, even if its work fails. Until then it counts toward `concurrency`. Nothing is ever interrupted, so give long work a deadline.
-- The package never waits or reads a clock. After a `submit` or a `finish`, call `dispatch` until it returns none.
+- The package never waits or reads a clock. After a `submit` or a `finish`, call `dispatch` until it returns none. With `caller_concurrency`, do so after a `cancel` too, since that may release a held request.
 - Name a caller by something that it can't choose afresh, such as its account. Each new name gets a new hand. Keep names short, since each request holds a copy.
 - Use a ticket only with the FairQueue that issued it. In another, it may stand for a different request.
-- One caller's requests are spread over its hand, so they may start out of order.
+- One caller's requests are spread over its hand, so they may start out of order, unless `caller_concurrency` is 1.
 - An estimate is corrected when its request finishes, but should be of about the right size. One that's far too high holds its queue back until then, and everyone else waits while the queue makes up those turns. Ones that are far too low, such as zero, make a flood's backlog look light, so a busy neighbor may join it.
 - A negative estimate or duration panics, so measure with a monotonic clock.
 
-It holds at most `queues * queue_length + concurrency` requests, each with its caller's name, and nothing else about any caller. With the default limits, a request takes about 0.3 µs from `submit` to `finish` ([bench/main.stet](bench/main.stet)). That grows with the square of `hand_size` and the logarithm of `queues`, and a `cancel` may move half a queue. A `finish` takes about 4 ns more for each request that's running in the same queue.
+It holds at most `queues * queue_length + concurrency` requests, each with its caller's name, and nothing about a caller that has none of them. With the default limits, a request takes about 0.3 µs from `submit` to `finish` ([bench/main.stet](bench/main.stet)). That grows with the square of `hand_size` and the logarithm of `queues`, and a `cancel` may move half a queue. A `finish` takes about 4 ns more for each request that's running in the same queue.
+
+## Keeping places free of a flood
+Hands protect a caller's room and its turn, but a flood of slow requests can still take every running place. `Limits { concurrency: 8, caller_concurrency: 4 }` lets no caller run more than 4 at once, counted over its whole hand.
+
+A waiting request is *held* if its caller is at that limit, or is one short of it and has an older request waiting. It doesn't start, even if places are idle, and its neighbors pass it. It still takes room, so a flood can still fill its hand and get a trapped neighbor refused.
+
+- **Choosing it.** Work out how many places everyone else needs at their busiest, which is their requests per second times the seconds that each takes, with some to spare. Take that from `concurrency`, and divide the rest by the number of floods that you want to withstand at once. Check that it's enough for your largest ordinary caller, which can finish no more than the limit in the time that one request takes, even when the service is otherwise idle.
+- **Several floods can still fill the places between them.** With 8 places and a limit of 4, two are enough. So is one flood that can use two names.
+- **Time.** With the default limits, it adds about 0.25 µs to a request from `submit` to `finish`, divided among the three calls, and about as much to one that's canceled. For a flood that grows with `hand_size`, to about 3 µs at 64, but not with its backlog. A `dispatch` also takes 2 to 10 ns for each held request that it passes, so passing 100,000 takes up to a millisecond. Without the limit, there's none of this cost.
+- **Space.** It adds a number for each queue, and a record for each caller with something waiting or running, which has another copy of its name.
 
 ## What's proved
 - **Hands.** A hand has `hand_size` different queues, and a caller's hand never changes. It's dealt from the secret that you gave, the limits and the name, and from nothing else. That the hash makes use of every byte, and spreads hands evenly, is only tested. That it can't be predicted rests on SipHash.
 - **Refusals.** A request is refused exactly when every queue in its hand is full, and a refusal changes nothing. Otherwise it joins the lightest queue in its hand that has room, and never joins a backlog while an empty queue in its hand is no further ahead. However much a flood sends, it can't get a caller refused that has room in a queue outside the flood's hand.
 - **Charges.** A queue's charge is always the work reported for its finished requests, plus the estimates of those that are running. Finishing a request adds exactly the reported work to its own queue, once, and nothing to any other.
-- **Limits.** No more than `concurrency` requests run, and no more than `queue_length` wait in a queue. `dispatch` returns none only at that limit, or when nothing is waiting.
+- **Limits.** No more than `concurrency` requests run, no caller runs more than `caller_concurrency`, and no more than `queue_length` wait in a queue. `dispatch` returns none exactly when `concurrency` are running or nothing is waiting that isn't held.
+- **Held requests.** A held request never starts. A caller's oldest waiting request is held only while that caller has something running, and once it's released, it's never held again ([held.stet](held.stet), [holds.stet](holds.stet)).
 - **Requests.** An accepted request stays in its queue until it's started or canceled, and only one of those happens, once. A FairQueue never issues the same ticket twice.
-- **Turns.** `dispatch` starts the oldest request of the waiting queue with the lowest position, which is its charge plus the turns that it has skipped. A queue skips only as NOTES.md says, and its position is worked out from the levels that it has skipped to, the work that it has used and the estimates of requests that are still running. The level never goes back or rises past a waiting queue, and once nothing is waiting or running, no queue is ahead of it. How ties are broken, here and between equally light queues, is only tested.
-- **No starving.** For as long as anything waits in a queue, no other queue finishes more than four rounds of work beyond what that one finishes, whatever calls are made ([shares.stet](shares.stet)). A round is `concurrency` times the longest estimate or duration that has ever been given, and each request counts for at least a microsecond. This bounds work and not time, so it's for you to keep dispatching and finishing. The closer shares below are only tested.
-- **Space.** No more than `queues * queue_length + concurrency` requests are held, and calls change nothing else but a fixed set of numbers. The bytes that this takes are only tested, and a name's length isn't limited.
-- **Reports.** The floods are exactly the callers with at least `flood_size` requests waiting, with their true counts and hands. The neighbors are exactly the other covered callers that share a queue with one, with the queues that they share and whether that's all of them. Each is listed once, in the order that NOTES.md gives.
+- **Turns.** `dispatch` starts the oldest request that isn't held, in the queue with the lowest position of those that have one. A position is a queue's charge plus the turns that it has skipped. A queue skips only as NOTES.md says, and its position is worked out from the levels that it has skipped to, the work that it has used and the estimates of requests that are still running. The level never goes back or rises past a queue with a request that isn't held, and once nothing is waiting or running, no queue is ahead of it. How ties are broken, here and between equally light queues, is only tested.
+- **No starving.** For as long as a queue has a request that isn't held, no other queue finishes more than four rounds of work beyond what that one finishes, whatever calls are made ([shares.stet](shares.stet)). A round is `concurrency` times the longest estimate or duration that has ever been given, and each request counts for at least a microsecond. This bounds work and not time, so it's for you to keep dispatching and finishing. The closer shares below are only tested.
+- **Space.** No more than `queues * queue_length + concurrency` requests are kept, and calls change nothing else but a fixed set of numbers and, with `caller_concurrency`, a record of each caller's requests. No caller has a record unless it has something waiting or running. The bytes that this takes are only tested, and a name's length isn't limited.
+- **Reports.** The floods are exactly the callers with at least `flood_size` requests waiting, with their true hands and counts of waiting and running requests. The neighbors are exactly the other covered callers that share a queue with one, with the queues that they share and whether that's all of them. Each is listed once, in the order that NOTES.md gives.
 - **Indexes.** No order of calls makes an index go out of range.
 
 The proofs are checked for the request types that this project uses, such as Int. These are only tested:
-- That queues which stay busy keep within one round of each other, with up to four floods and overlapping hands. When estimates are right, a caller with a fresh queue waits for at most one turn of each flooded queue.
-- That once wrong estimates have been corrected, turns go exactly as they would have with right ones, if the same requests were started.
-- That every call and every report agrees with a slow model, which covers the ties.
+- That without `caller_concurrency`, queues which stay busy keep within one round of each other, with up to four floods and overlapping hands. When estimates are right, a caller with a fresh queue waits for at most one turn of each flooded queue.
+- That without it, once wrong estimates have been corrected, turns go exactly as they would have with right ones, if the same requests were started.
+- That under floods that never stop, every held request starts in the end. The steps of that are proved under Held requests, Turns and No starving, but not the whole.
+- That every call and every report agrees with a slow model, with and without `caller_concurrency`, which covers the ties.
+- That an importing program can print a report ([test/import.sh](test/import.sh)).
 - That a FairQueue holds the same number of bytes after 16,000 callers as after 160.
 - That names picked to trap a caller under one secret don't trap it under another.
 - Use by several tasks at once.

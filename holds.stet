@@ -1,7 +1,7 @@
 // Keeps track of which waiting requests are held by the limit on how many one caller may run.
 //
 // Whether a request is held follows from its caller's record, so nothing has to be marked on the
-// requests themselves, and a change takes no longer for a caller with a large backlog.
+// requests themselves, and holding or releasing a large backlog takes no longer than a small one.
 import ./fairqueue { Count }
 
 // What happened to a request. The numbers are its queue and its serial.

@@ -588,7 +588,6 @@ inline fn update_turns<T: Owned>(
 
   queues[moved].update_turn(moved, edit turns, holds, level)
   for at, other in others {
-    invariant has_same_requests(queues, old queues) and turns.size == queues.size
     invariant every number, queue in queues {
       queue.is_placed_at(turns.turn_of(number))
         and if queue.is_ready == queue.should_be_ready(number, holds) {
@@ -684,10 +683,6 @@ fn Queue.remove(edit self, at: Size) -> Waiting<T> {
   @waiting_work -= entry.weight()
   prove every i in 0..before.waiting.size {
     i == at or identical(@waiting[if i < at { i } else { i - 1 }], before.waiting[i])
-  }
-
-  prove every i in 0..before.waiting.size {
-    i == at or @has(before.waiting[i].caller, before.waiting[i].serial)
   }
 
   entry

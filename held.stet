@@ -6,8 +6,6 @@ part of fairqueue
 
 pub proof fn keeps_each_caller_within_the_limit(jobs: FairQueue<Int>, caller: Text) {
   claim if jobs.limits.caller_concurrency is some(limit) { jobs.running_from(caller) <= limit }
-
-  if jobs.holds is some(kept) { holds.holds_back_means(kept, caller, 0) }
 }
 
 // So if nothing is running, something that's waiting can start.
@@ -91,8 +89,6 @@ proof fn holds_agree<T: Owned>(jobs: FairQueue<T>) {
     every serial: Int {
       jobs.is_held(name, serial) == (jobs.holds is some(kept) and kept.holds_back(name, serial))
     }
-  } by {
-    if jobs.holds is some(kept) { holds.holds_back_means(kept, name, serial) }
   }
 }
 
@@ -113,19 +109,10 @@ proof fn ready_unless_held<T: Owned>(jobs: FairQueue<T>, queue: Size) {
       }
     } by {
       prove line.has(name, serial)
-      prove not jobs.is_held(name, serial)
-      one_not_held(jobs, queue, name, serial)
     }
 
     prove every entry in jobs.line(queue) { line.has(entry.caller, entry.serial) }
-    prove every entry in jobs.line(queue) { kept.is_waiting(entry.caller, queue, entry.serial) }
   }
-}
-
-proof fn one_not_held<T: Owned>(jobs: FairQueue<T>, queue: Size, caller: Str, serial: Int) {
-  require queue < jobs.queues.size and jobs.queues[queue].has(caller, serial)
-  require not jobs.is_held(caller, serial)
-  claim jobs.has_one_not_held(queue)
 }
 
 proof fn all_ready_unless_held<T: Owned>(jobs: FairQueue<T>) {
@@ -144,10 +131,4 @@ proof fn even_when_idle<T: Owned>(jobs: FairQueue<T>) {
   }
 
   all_ready_unless_held(jobs)
-  if jobs.waiting == 0 and jobs.running == 0 {
-    prove every queue in jobs.queues { queue.waiting.size == 0 }
-    prove every number in 0..jobs.queues.size { not jobs.has_one_not_held(number) }
-    prove every queue in jobs.queues { queue.account.running.size == 0 }
-    prove every queue in jobs.queues { queue.account.position == queue.account.settled }
-  }
 }

@@ -113,22 +113,8 @@ fn recount(edit openers: List<Size>, were_open: [Size], are_open: [Size]) {
     openers[queue] == (old openers)[queue] - Int(were_open.has(queue)) + Int(are_open.has(queue))
   }
 
-  for at, closed in were_open {
-    invariant every queue in 0..openers.size {
-      openers[queue] == (old openers)[queue] - Int(were_open[..at].has(queue))
-    }
-
-    openers[closed] -= 1
-  }
-
-  for at, opened in are_open {
-    invariant every queue in 0..openers.size {
-      openers[queue]
-        == (old openers)[queue] - Int(were_open.has(queue)) + Int(are_open[..at].has(queue))
-    }
-
-    openers[opened] += 1
-  }
+  for closed in were_open { openers[closed] -= 1 }
+  for opened in are_open { openers[opened] += 1 }
 }
 
 // A caller's last place is kept for its oldest request, or newer ones could take it forever.
@@ -145,7 +131,6 @@ fn Sender.open_queues(self, limit: Count) -> List<Size> {
 
   var open = List<Size>()
   for queue, lane in @lanes {
-    invariant open.all_distinct(each => each)
     invariant every each: Size {
       open.has(each) == (@opens(each, limit) and not _rest.has(each))
     }

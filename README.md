@@ -59,7 +59,7 @@ A waiting request is *held* if its caller is at that limit, or is one short of i
 
 - **Choosing it.** Work out how many places everyone else needs at their busiest, which is their requests per second times the seconds that each takes, with some to spare. Take that from `concurrency`, and divide the rest by the number of floods that you want to withstand at once. Check that it's enough for your largest ordinary caller, which can finish no more than the limit in the time that one request takes, even when the service is otherwise idle.
 - **Several floods can still fill the places between them.** With 8 places and a limit of 4, two are enough. So is one flood that can use two names.
-- **Time.** With the default limits, it adds about 0.25 µs to a request from `submit` to `finish`, divided among the three calls, and about as much to one that's canceled. For a flood that grows with `hand_size`, to about 3 µs at 64, but not with its backlog. A `dispatch` also takes 2 to 10 ns for each held request that it passes, so passing 100,000 takes up to a millisecond. Without the limit, there's none of this cost.
+- **Time.** With the default limits, it adds about 0.25 µs to a request from `submit` to `finish`, divided among the three calls, and about as much to one that's canceled. For a flood that grows with `hand_size`, to about 3 µs at 64, but not with its backlog. A `dispatch` also takes 2 to 10 ns for each held request that it passes, so passing 100,000 takes up to a millisecond, and a `cancel` searches its caller's older requests in that queue. Without the limit, there's none of this cost.
 - **Space.** It adds a number for each queue, and a record for each caller with something waiting or running, which has another copy of its name.
 
 ## What's proved

@@ -1,7 +1,7 @@
 # Notes
 
 ## Open questions
-- **Does time spent held count in a tie?** The ticket says "ties as today", and that a held request is still waiting. So here a queue whose requests were all held skips ahead to the level, but keeps its seniority: of queues with equal positions, it goes before one that began to wait later. The alternative is to count its wait from when it was released, as for an empty queue. That would need a further rule for queues that are released together.
+None.
 
 ## Rules that must always hold
 1. My request is refused only when every queue in my hand is full. Otherwise it joins the lightest one that has room.
@@ -19,7 +19,7 @@
 - With `caller_concurrency`, a waiting request is held if its caller has that many running, or is one short and has an older request waiting in any queue. A held request doesn't start, even if places are idle.
 - A held request takes room, weighs on its queue, counts toward a flood and can be canceled. Canceling a caller's oldest request may release its next.
 - Of the queues with a request that isn't held, the one with the lowest position starts its oldest such request.
-- Of equally light queues, a request joins the first in its hand. Of queues with equal positions, the one that has waited longest goes first, counting from its last turn or from when it was last empty.
+- Of equally light queues, a request joins the first in its hand. Of queues with equal positions, the one that has waited longest goes first, counting from its last turn or from when it was last empty. Time spent held counts as waiting, so it doesn't matter which was released first.
 - A queue that's empty, or in which every request is held, can't save up turns. When it next has a request that isn't held, it skips ahead to the level that the turns have reached, which leaves out estimates. Skipping never changes its charge.
 - A request's work counts from where its queue stood when it started. So once it has finished, its estimate has no part in the queue's position, even if the queue has skipped since.
 - A queue that was kept waiting by an estimate that proves too high gets those turns back, except for any that it has skipped.

@@ -162,6 +162,16 @@ test "a released queue skips to the level, and wins a tie with one that has wait
   expect service.drain() == "A4 B6"
 }
 
+test "time spent held counts as waiting when positions tie" {
+  var service = Service(Limits { concurrency: 2, queues: 2, hand_size: 1, caller_concurrency: 1 })
+  service.submit("A1 B1 A2 B2")
+  expect service.queue_of("A1") != service.queue_of("B1")
+  expect service.drain() == "A1 B1"
+  service.finish("B1")
+  service.finish("A1")
+  expect service.drain() == "A2 B2"
+}
+
 test "a caller's newer requests can't keep its last place from one in a queue that's far ahead" {
   var service = Service(Limits { concurrency: 4, queues: 2, hand_size: 2, caller_concurrency: 2 })
   service.submit("A1 A2 A3 A4")

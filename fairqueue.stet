@@ -280,8 +280,10 @@ pub fn FairQueue.dispatch(edit self) -> Started<T>? {
   proof all_ready_unless_held(self)
   if @running >= @limits.concurrency { return none }
   chosen = try @turns.first()
+  if chosen >= @queues.size { unreachable() }
   at = @next_in(chosen)
   edit queue = @queues[chosen]
+  if at >= queue.waiting.size { unreachable() }
   Waiting { serial, caller, estimate, request } = queue.remove(at)
   changed = record(edit @holds, caller, :start(chosen, serial))
 
@@ -291,7 +293,7 @@ pub fn FairQueue.dispatch(edit self) -> Started<T>? {
   queue.account.start(Running { serial, caller, estimate })
   queue.since = @events
   @events += 1
-  @waiting -= 1
+  @waiting = Size.of(@waiting - 1) else unreachable()
   @running += 1
   update_turns(edit @queues, edit @turns, @holds, @level, chosen, changed)
   Started { ticket: Ticket { queue: chosen, serial }, request }
@@ -329,7 +331,7 @@ pub fn FairQueue.finish(edit self, ticket: Ticket, used: Work) fails NotRunning 
   at = queue.account.running.find_where(run => run.serial == ticket.serial) else fail NotRunning {}
   changed = record(edit @holds, queue.account.running[at].caller, :finish)
   queue.account.finish(at, used)
-  @running -= 1
+  @running = Size.of(@running - 1) else unreachable()
   @furthest = max(@furthest, queue.account.settled)
   update_turns(edit @queues, edit @turns, @holds, @level, ticket.queue, changed)
   @level_if_idle()
@@ -359,7 +361,7 @@ pub fn FairQueue.cancel(edit self, ticket: Ticket) -> T? {
   edit queue = try @queues.get(ticket.queue)
   Waiting { caller, request, .. } = queue.remove(try queue.find(ticket.serial))
   changed = record(edit @holds, caller, :cancel(ticket.queue, ticket.serial))
-  @waiting -= 1
+  @waiting = Size.of(@waiting - 1) else unreachable()
   update_turns(edit @queues, edit @turns, @holds, @level, ticket.queue, changed)
   @level_if_idle()
   request
@@ -500,7 +502,8 @@ fn FairQueue.count_running(self) -> Map<Text, Size> {
 
 // A queue can be full of small requests and still be the lightest, so room is tested first.
 fn FairQueue.lightest_with_room(self, dealt: [Size]) -> Size? {
-  proved require every queue in dealt { queue < @queues.size }
+  require every queue in dealt { queue < @queues.size }
+  claim if result is some(chosen) { chosen < @queues.size }
   claim is_lightest(self, dealt, result)
 
   var lightest: Size? = none, least: Micros = 0
@@ -524,7 +527,8 @@ fn FairQueue.load(self, queue: Size) -> Micros {
 
 // Returns the place in a ready queue of the request that goes next.
 fn FairQueue.next_in(self, queue: Size) -> Size {
-  proved require queue < @queues.size and @queues[queue].is_ready
+  require queue < @queues.size
+  proved require @queues[queue].is_ready
   claim result == @oldest_not_held(queue) and result < @line(queue).size
   claim if @holds is some(holds) {
     entry = @line(queue)[result]
@@ -597,7 +601,7 @@ inline fn update_turns<T: Owned>(
         }
     }
 
-    edit queue = queues[other]
+    edit queue = queues.get(other) else unreachable()
     if queue.is_ready != queue.can_start(other, holds) {
       queue.update_turn(other, edit turns, holds, level)
     }
@@ -605,7 +609,8 @@ inline fn update_turns<T: Owned>(
 }
 
 fn Queue.update_turn(edit self, number: Size, edit turns: Turns, holds: Holds?, level: Micros) {
-  proved require number < turns.size and if holds is some(kept) { number < kept.size() }
+  require number < turns.size
+  proved require if holds is some(kept) { number < kept.size() }
 
   // A queue can't save up turns while it has nothing that could start.
   is_ready = @can_start(number, holds)
@@ -635,8 +640,7 @@ fn Queue.first_not_held(self, holds: Holds) -> Size {
     if not holds.is_held(entry.caller, entry.serial) { return at }
   }
 
-  prove false  // This is never reached.
-  panic("every request is held in a queue that's ready")
+  unreachable()
 }
 
 // A backlog is heavier than an empty queue, even if every estimate in it is zero.
@@ -733,6 +737,14 @@ fn excess(a: Micros, b: Micros) -> Micros {
 
 // It would take some 2^66 requests of the longest Duration to get here.
 fn total_is_too_large() -> never { panic("a total of work doesn't fit in 128 bits") }
+
+// Marks a case that the claims rule out. Nothing meets `false`, so each call is proved never to be
+// made. A plain index or subtraction would leave a guard, which an importer's release refuses.
+internal fn unreachable() -> never {
+  proved require false
+
+  panic("a FairQueue's records disagree")
+}
 
 // The claims above are written in terms of these definitions, which are never compiled.
 

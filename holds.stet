@@ -2,7 +2,7 @@
 //
 // Whether a request is held follows from its caller's record, so nothing has to be marked on the
 // requests themselves, and holding or releasing a large backlog takes no longer than a small one.
-import ./fairqueue { Count }
+import ./fairqueue { Count, unreachable }
 
 // What happened to a request. The numbers are its queue and its serial.
 pub type Event = submit(Size, Int) | start(Size, Int) | cancel(Size, Int) | finish
@@ -45,10 +45,10 @@ pub fn Holds.is_held(self, caller: Str, serial: Int) -> Bool {
 }
 
 pub fn Holds.is_open(self, queue: Size) -> Bool {
-  require queue < @openers.size
+  proved require queue < @openers.size
   claim result == @has_opener(queue)
 
-  @openers[queue] > 0
+  (@openers.get(queue) else unreachable()) > 0
 }
 
 // Returns the queues that may have opened or closed as a result.
@@ -113,15 +113,22 @@ fn recount(edit openers: List<Size>, were_open: [Size], are_open: [Size]) {
     openers[queue] == (old openers)[queue] - Int(were_open.has(queue)) + Int(are_open.has(queue))
   }
 
-  for closed in were_open { openers[closed] -= 1 }
-  for opened in are_open { openers[opened] += 1 }
+  for closed in were_open {
+    edit count = openers.get(closed) else unreachable()
+    count = Size.of(count - 1) else unreachable()
+  }
+
+  for opened in are_open {
+    edit count = openers.get(opened) else unreachable()
+    count += 1
+  }
 }
 
 // A caller's last place is kept for its oldest request, or newer ones could take it forever.
 fn Sender.is_held(self, serial: Int, limit: Count) -> Bool {
   claim result == @holds_back(serial, limit)
 
-  @running >= limit or (@running == limit - 1 and @lanes.any((_, lane) => lane[0] < serial))
+  @running >= limit or (@running == limit - 1 and @lanes.any((_, lane) => oldest_in(lane) < serial))
 }
 
 // If the first request of a lane is held, so are the rest.
@@ -135,7 +142,7 @@ fn Sender.open_queues(self, limit: Count) -> List<Size> {
       open.has(each) == (@opens(each, limit) and not _rest.has(each))
     }
 
-    if not @is_held(lane[0], limit) { open.push(queue) }
+    if not @is_held(oldest_in(lane), limit) { open.push(queue) }
   }
 
   open
@@ -177,7 +184,7 @@ fn Sender.record(edit self, event: Event, limit: Count) {
       @running += 1
     }
     :cancel(queue, serial) => @remove(queue, serial)
-    :finish => @running = Size.of(@running - 1) else not_recorded()
+    :finish => @running = Size.of(@running - 1) else unreachable()
   }
 }
 
@@ -192,7 +199,7 @@ fn Sender.remove(edit self, queue: Size, serial: Int) {
     }
   }
 
-  edit lane = @lanes.get(queue) else not_recorded()
+  edit lane = @lanes.get(queue) else unreachable()
   lane.remove(place_in(lane, serial))
   if lane.is_empty() { @lanes.swap_remove(queue) }
 }
@@ -205,13 +212,13 @@ fn place_in(lane: Deque<Int>, serial: Int) -> Size {
     if each == serial { return at }
   }
 
-  not_recorded()
+  unreachable()
 }
 
-fn not_recorded() -> never {
-  proved require false
+fn oldest_in(lane: Deque<Int>) -> Int {
+  proved require lane.size > 0
 
-  panic("a request isn't in its caller's record")
+  lane.first() else unreachable()
 }
 
 // The claims are written in terms of these definitions, which are never compiled.

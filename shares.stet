@@ -52,7 +52,7 @@ internal fn lead_over_waiting_queue(
 
     proof within_a_round(jobs, mine, longest)
     proof within_a_round(jobs, other, longest)
-    if not jobs.queues[mine].is_ready { break }
+    if not (jobs.queues.get(mine) else unreachable()).is_ready { break }
     if make_call(edit jobs, call, longest) is some((queue, work)) {
       if queue == mine { ours = plus(ours, work) }
       if queue == other { theirs = plus(theirs, work) }

@@ -1,7 +1,7 @@
 # Notes
 
 ## Open questions
-None.
+- **Should a program that says `must not panic` be able to release?** Here rule 9 doesn't cover one, since that line also refuses the checks for overflow on counters and 128-bit totals. To pass it, they'd have to wrap, stop counting or refuse requests at some limit, which would break rule 1, 3 or 6.
 
 ## Rules that must always hold
 1. My request is refused only when every queue in my hand is full. Otherwise it joins the lightest one that has room.
@@ -12,6 +12,8 @@ None.
 6. My accepted request is never lost and never started twice. Even if it's held, it starts in the end unless it's canceled, as long as running requests finish and dispatching goes on.
 7. Queues take turns by the work that they've consumed, so a flood can't starve a queue that it doesn't share, for as long as that queue has a request that isn't held.
 8. The space that's used depends on the limits, and not on how many callers there have been. Nothing is kept of a caller with nothing waiting or running.
+9. The package never stops my program from being released, whichever calls it makes. I don't have to edit it, grant it access or write a proof about it.
+10. No order of calls makes an index go out of range. A call can stop my program only for an argument that README.md rules out, or if a counter or a total overflows or memory runs out.
 
 ## Other rules
 - A queue is full when `queue_length` requests are waiting in it. Running ones don't count, and a request needs room to wait even if it could start at once.

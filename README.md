@@ -1,7 +1,7 @@
 # fairqueue
 A fair queue for unlimited callers in fixed space. Each caller is dealt a small hand of shared queues from a hash of its name, and each request joins the lightest queue in that hand. The queues take turns by the work that they consume. A flood can only fill its own hand, and with the default of 6 queues out of 128, the chance that this is all of another caller's hand is 1 in 5 billion.
 
-Add it to a project with `stet add PATH/TO/THIS/FOLDER local/fairqueue`.
+Add it to a project with `stet add PATH/TO/THIS/FOLDER local/fairqueue`. A program that imports it can be [released](#releasing-your-program) as it is.
 
 ```stet
 import local/fairqueue { FairQueue, Limits }
@@ -62,6 +62,13 @@ A waiting request is *held* if its caller is at that limit, or is one short of i
 - **Time.** With the default limits, it adds about 0.25 µs to a request from `submit` to `finish`, divided among the three calls, and about as much to one that's canceled. For a flood that grows with `hand_size`, to about 3 µs at 64, but not with its backlog. A `dispatch` also takes 2 to 10 ns for each held request that it passes, so passing 100,000 takes up to a millisecond, and a `cancel` searches its caller's older requests in that queue. Without the limit, there's none of this cost.
 - **Space.** It adds a number for each queue, and a record for each caller with something waiting or running, which has another copy of its name.
 
+## Releasing your program
+`stet release` works whichever calls you make, with or without `caller_concurrency`, and whether one task owns the queue or several share it. You don't need to grant the package any access, or write any proofs. These times are for four cores and an empty cache:
+- **Adding the package** takes about 10 seconds, and doesn't wait for its claims to be proved.
+- **A release** takes about 30 seconds longer, mostly to prove some of the package's claims again for your type of request. That's cached, so it isn't repeated after an ordinary edit of your code. Commit the proofs/found/ that it writes, which saves other machines about 10 of those seconds.
+
+Your program can say `must only panic explicitly`. It can't put the package's calls under the stricter `must not panic`, since the overflow of counters and totals is checked at run time.
+
 ## What's proved
 - **Hands.** A hand has `hand_size` different queues, and a caller's hand never changes. It's dealt from the secret that you gave, the limits and the name, and from nothing else. That the hash makes use of every byte, and spreads hands evenly, is only tested. That it can't be predicted rests on SipHash.
 - **Refusals.** A request is refused exactly when every queue in its hand is full, and a refusal changes nothing. Otherwise it joins the lightest queue in its hand that has room, and never joins a backlog while an empty queue in its hand is no further ahead. However much a flood sends, it can't get a caller refused that has room in a queue outside the flood's hand.
@@ -75,12 +82,12 @@ A waiting request is *held* if its caller is at that limit, or is one short of i
 - **Reports.** The floods are exactly the callers with at least `flood_size` requests waiting, with their true hands and counts of waiting and running requests. The neighbors are exactly the other covered callers that share a queue with one, with the queues that they share and whether that's all of them. Each is listed once, in the order that NOTES.md gives.
 - **Indexes.** No order of calls makes an index go out of range.
 
-The proofs are checked for the request types that this project uses, such as Int. These are only tested:
+The proofs are checked for the request types that this project uses, such as Int, and your release checks the one about indexes for yours. These are only tested:
 - That without `caller_concurrency`, queues which stay busy keep within one round of each other, with up to four floods and overlapping hands. When estimates are right, a caller with a fresh queue waits for at most one turn of each flooded queue.
 - That without it, once wrong estimates have been corrected, turns go exactly as they would have with right ones, if the same requests were started.
 - That under floods that never stop, every held request starts in the end. The steps of that are proved under Held requests, Turns and No starving, but not the whole.
 - That every call and every report agrees with a slow model, with and without `caller_concurrency`, which covers the ties.
-- That an importing program can print a report ([test/import.sh](test/import.sh)).
+- That an importing program can be released, and can print a report. The scripts in test/ release the example above, the demo, and a program that makes every call ([test/import.sh](test/import.sh)).
 - That a FairQueue holds the same number of bytes after 16,000 callers as after 160.
 - That names picked to trap a caller under one secret don't trap it under another.
 - Use by several tasks at once.

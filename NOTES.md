@@ -1,7 +1,7 @@
 # Notes
 
 ## Open questions
-- **Should a program that says `must not panic` be able to release?** Here rule 9 doesn't cover one, since that line also refuses the checks for overflow on counters and 128-bit totals. To pass it, they'd have to wrap, stop counting or refuse requests at some limit, which would break rule 1, 3 or 6.
+- **Should refusals be remembered for a caller with nothing waiting or running?** A report is meant to say how often each listed caller was refused, but rule 8 keeps nothing of such a caller, and here rule 8 wins. So a trapped neighbor that never gets a request in shows 0, however often it's turned away, and a caller's count ends with its last request. Exact counts for everyone would take space for every name that's ever refused. A table of fixed size could keep some of them, if rule 8 allowed it.
 
 ## Rules that must always hold
 1. My request is refused only when every queue in my hand is full. Otherwise it joins the lightest one that has room.
@@ -14,6 +14,9 @@
 8. The space that's used depends on the limits, and not on how many callers there have been. Nothing is kept of a caller with nothing waiting or running.
 9. The package never stops my program from being released, whichever calls it makes. I don't have to edit it, grant it access or write a proof about it.
 10. No order of calls makes an index go out of range. A call can stop my program only for an argument that README.md rules out, or if a counter or a total overflows or memory runs out.
+11. Counting refusals never changes which requests are accepted, or when they start.
+12. My count of refusals never includes another caller's.
+13. A report's total is exactly the number of requests that were refused since the fair queue was made.
 
 ## Other rules
 - A queue is full when `queue_length` requests are waiting in it. Running ones don't count, and a request needs room to wait even if it could start at once.
@@ -29,4 +32,6 @@
 - A request that reports no work is charged none, but its queue skips a microsecond, so that such requests can't keep the turn forever.
 - A canceled request costs its queue nothing.
 - A report lists floods by most waiting, and neighbors by most queues shared, and then each by name. A flood is never listed as a neighbor.
+- A caller's count is of its refusals since it last had nothing waiting or running. A refusal at such a time counts only in the total, even if a later request is accepted. Nothing else resets a count.
+- A refusal counts once, whatever the size of the hand. A request that's held or canceled isn't a refusal.
 - Callers' names are compared byte for byte. A printed report quotes them as JSON does.

@@ -95,6 +95,7 @@ pub port type FairQueue<T: Owned> {
   level: Micros = 0,     // The position that the turns have reached. It never goes back.
   furthest: Micros = 0,  // The highest settled position that any queue has had after a finish.
   events: Int = 0,       // Counts the requests accepted and the requests started.
+  refused: Size = 0,
 } where queues.size == limits.queues and turns.size == limits.queues
   claim @running <= @limits.concurrency
   claim @running == @queues.sum(queue => queue.account.running.size)
@@ -135,6 +136,7 @@ pub port type FairQueue<T: Owned> {
       level: @level,
       furthest: @furthest,
       events: @events,
+      refused: @refused,
     }) and every number, queue in @queues { queue.has_nothing_new((old @queues)[number]) }
   }
 
@@ -144,6 +146,9 @@ pub port type FairQueue<T: Owned> {
       @queues[number].account.used == (old @queues)[number].account.used
     }
   }
+
+  // Nothing but a submit changes the total of refusals.
+  claim every pub method except [submit] { @refused == old @refused }
 
   // `furthest` misses no queue that's ahead.
   claim every queue in @queues { queue.account.settled <= max(@level, @furthest) }
@@ -170,7 +175,7 @@ pub port type FairQueue<T: Owned> {
 // `Random.bytes(16)`. The same secret and limits always deal the same hands.
 pub fn FairQueue.new(limits: Limits, secret: [u8]) -> FairQueue<T> {
   claim result.limits == limits and result.key == hand.key_from(secret)
-  claim result.waiting == 0 and result.running == 0
+  claim result.waiting == 0 and result.running == 0 and result.refused == 0
   claim every queue in result.queues {
     queue.account.used == 0 and queue.account.position == result.level
   }
@@ -195,7 +200,8 @@ pub fn FairQueue.submit(edit self, caller: Str, take request: T, estimate: Work)
   spec dealt = before.hand_of(caller)
 
   claim fails == every queue in dealt { before.is_full(queue) }
-  claim if fails { identical(self, before) }
+  claim if fails { identical(self, FairQueue { ..before, refused: @refused }) }
+  claim @refused == before.refused + if fails { 1 } else { 0 }
   claim if succeeds { is_lightest(before, dealt, result.queue) }
   claim if succeeds { before.events <= result.serial < @events }
   claim if succeeds {
@@ -226,7 +232,11 @@ pub fn FairQueue.submit(edit self, caller: Str, take request: T, estimate: Work)
     }
   }
 
-  chosen = @lightest_with_room(@hand_of(caller)) else fail Full { request }
+  chosen = @lightest_with_room(@hand_of(caller)) else {
+    @refused += 1
+    fail Full { request }
+  }
+
   ticket = Ticket { queue: chosen, serial: @events }
   @events += 1
   @waiting += 1
@@ -395,7 +405,7 @@ pub fn FairQueue.usage(self, queue: Size) -> Usage {
 // No record is kept of a caller with nothing waiting or running, even if it was just refused. To
 // have such callers covered too, name them in `others`.
 pub fn FairQueue.report(self, flood_size: Count, others: [Text] = []) -> Report {
-  claim result.is_in_order()
+  claim result.is_in_order() and result.refused == @refused
   claim result.floods.all_distinct(flood => flood.name)
   claim result.neighbors.all_distinct(neighbor => neighbor.name)
   claim every flood in result.floods {
@@ -443,7 +453,7 @@ pub fn FairQueue.report(self, flood_size: Count, others: [Text] = []) -> Report 
     }
   }
 
-  floods.report(callers, flood_size)
+  Report { ..floods.report(callers, flood_size), refused: @refused }
 }
 
 // Counts the waiting requests of each caller that has any request here, or is named in `others`.

@@ -12,6 +12,7 @@ pub data Neighbor {
 pub data Report {
   floods: List<Caller>,       // The one with the most waiting is first.
   neighbors: List<Neighbor>,  // The one that shares the most is first. No flood is listed here.
+  refused: Size = 0,          // Every refusal so far, whether or not its caller is listed.
 }
 
 // An importer can't print a package's record that holds text or a list, unless it has one of these.
@@ -30,7 +31,9 @@ Neighbor is Shown {
 }
 
 Report is Shown {
-  fn text(self) -> Text { "Report \{ floods: {@floods}, neighbors: {@neighbors} }" }
+  fn text(self) -> Text {
+    "Report \{ floods: {@floods}, neighbors: {@neighbors}, refused: {@refused} }"
+  }
 }
 
 pub fn report(callers: [Caller], flood_size: Int) -> Report {

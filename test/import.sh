@@ -74,7 +74,7 @@ the ticket's request isn't running
 1 waiting and 2 running
 Usage { waiting: 1, used: 25000, charged: 45000 }
 A's hand is [0]
-Report { floods: [Caller { name: "A", waiting: 1, running: 1, hand: [0] }], neighbors: [Neighbor { name: "B", shared: [0], is_trapped: true }] }
+Report { floods: [Caller { name: "A", waiting: 1, running: 1, hand: [0] }], neighbors: [Neighbor { name: "B", shared: [0], is_trapped: true }], refused: 1 }
 END
 
 cat >no_limit <<'END'
@@ -85,7 +85,7 @@ the ticket's request isn't running
 0 waiting and 3 running
 Usage { waiting: 0, used: 25000, charged: 55000 }
 A's hand is [0]
-Report { floods: [], neighbors: [] }
+Report { floods: [], neighbors: [], refused: 1 }
 END
 
 cat with_limit with_limit no_limit no_limit | diff - printed

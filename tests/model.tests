@@ -16,6 +16,7 @@ type Model {
   line: List<Int> = [],           // The queues that have requests waiting, longest wait first.
   moves: List<(Int, Move)> = [],  // Each has its queue.
   level: Int = 0,
+  refused: Int = 0,
 }
 
 fn Model.total(self, queue: Int, amount: fn(Request) -> Int) -> Int {
@@ -86,6 +87,7 @@ fn Model.skip_newly_ready(edit self, were_ready: [Int]) {
 // Returns the queue that the request joined.
 fn Model.submit(edit self, caller: Str, hand: [Size], estimate: Int) -> Int? {
   with_room = hand.filter(queue => @waiting(queue) < @limits.queue_length)
+  if with_room.is_empty() { @refused += 1 }
   queue = try with_room.min_by(each_queue => @load(each_queue))
   were_ready = @ready()
   @line.push_unique(queue)
@@ -141,7 +143,7 @@ fn Model.report(self, flood_size: Int, others: [Text], hand_of: fn(Str) -> List<
     }
   }
 
-  Report { floods, neighbors }
+  Report { floods, neighbors, refused: @refused }
 }
 
 // These are small, so that hands overlap, queues fill up and positions tie.

@@ -15,6 +15,7 @@ import ./account { Account, Running }
 import ./floods
 import ./hand
 import ./holds { Event, Holds }
+import ./tallies { Tallies }
 import ./turns { Turn, Turns }
 
 part held, shares
@@ -95,7 +96,8 @@ pub port type FairQueue<T: Owned> {
   level: Micros = 0,     // The position that the turns have reached. It never goes back.
   furthest: Micros = 0,  // The highest settled position that any queue has had after a finish.
   events: Int = 0,       // Counts the requests accepted and the requests started.
-  refused: Size = 0,
+  refused: Size = 0,     // Counts the requests refused, even those that `tallies` leaves out.
+  tallies: Tallies = Tallies.new(),
 } where queues.size == limits.queues and turns.size == limits.queues
   claim @running <= @limits.concurrency
   claim @running == @queues.sum(queue => queue.account.running.size)
@@ -137,6 +139,7 @@ pub port type FairQueue<T: Owned> {
       furthest: @furthest,
       events: @events,
       refused: @refused,
+      tallies: @tallies,
     }) and every number, queue in @queues { queue.has_nothing_new((old @queues)[number]) }
   }
 
@@ -193,14 +196,17 @@ pub fn FairQueue.hand_of(self, caller: Str) -> List<Size> {
   hand.deal(@key, caller, @limits.queues, @limits.hand_size)
 }
 
-// Adds a request to the lightest queue in its caller's hand that has room.
+// Adds a request to the lightest queue in its caller's hand that has room, or counts a refusal.
 pub fn FairQueue.submit(edit self, caller: Str, take request: T, estimate: Work) -> Ticket
     fails Full<T> {
   spec before = old self
   spec dealt = before.hand_of(caller)
 
   claim fails == every queue in dealt { before.is_full(queue) }
-  claim if fails { identical(self, FairQueue { ..before, refused: @refused }) }
+  claim if fails {
+    identical(self, FairQueue { ..before, refused: @refused, tallies: @tallies })
+  }
+
   claim @refused == before.refused + if fails { 1 } else { 0 }
   claim if succeeds { is_lightest(before, dealt, result.queue) }
   claim if succeeds { before.events <= result.serial < @events }
@@ -234,12 +240,14 @@ pub fn FairQueue.submit(edit self, caller: Str, take request: T, estimate: Work)
 
   chosen = @lightest_with_room(@hand_of(caller)) else {
     @refused += 1
+    @tallies.add_refusal(caller)
     fail Full { request }
   }
 
   ticket = Ticket { queue: chosen, serial: @events }
   @events += 1
   @waiting += 1
+  @tallies.add_request(caller)
 
   edit queue = @queues[chosen]
   queue.push(Waiting { serial: ticket.serial, caller, estimate, request })
@@ -340,6 +348,7 @@ pub fn FairQueue.finish(edit self, ticket: Ticket, used: Work) fails NotRunning 
   edit queue = @queues.get(ticket.queue) else fail NotRunning {}
   at = queue.account.running.find_where(run => run.serial == ticket.serial) else fail NotRunning {}
   changed = record(edit @holds, queue.account.running[at].caller, :finish)
+  @tallies.end_request(queue.account.running[at].caller)
   queue.account.finish(at, used)
   @running = Size.of(@running - 1) else unreachable()
   @furthest = max(@furthest, queue.account.settled)
@@ -371,6 +380,7 @@ pub fn FairQueue.cancel(edit self, ticket: Ticket) -> T? {
   edit queue = try @queues.get(ticket.queue)
   Waiting { caller, request, .. } = queue.remove(try queue.find(ticket.serial))
   changed = record(edit @holds, caller, :cancel(ticket.queue, ticket.serial))
+  @tallies.end_request(caller)
   @waiting = Size.of(@waiting - 1) else unreachable()
   update_turns(edit @queues, edit @turns, @holds, @level, ticket.queue, changed)
   @level_if_idle()
@@ -403,7 +413,7 @@ pub fn FairQueue.usage(self, queue: Size) -> Usage {
 // other callers whose hands share a queue with one. It looks at every waiting and running request.
 //
 // No record is kept of a caller with nothing waiting or running, even if it was just refused. To
-// have such callers covered too, name them in `others`.
+// have such callers covered too, name them in `others`. Their refusals are only in the total.
 pub fn FairQueue.report(self, flood_size: Count, others: [Text] = []) -> Report {
   claim result.is_in_order() and result.refused == @refused
   claim result.floods.all_distinct(flood => flood.name)
@@ -418,7 +428,8 @@ pub fn FairQueue.report(self, flood_size: Count, others: [Text] = []) -> Report 
   }
 
   claim every neighbor in result.neighbors {
-    neighbor == floods.as_neighbor(neighbor.name, @hand_of(neighbor.name), result.floods)
+    name = neighbor.name
+    neighbor == floods.as_neighbor(name, @hand_of(name), @tallies.refusals_of(name), result.floods)
   }
 
   claim every neighbor in result.neighbors {
@@ -437,7 +448,13 @@ pub fn FairQueue.report(self, flood_size: Count, others: [Text] = []) -> Report 
 
   (waiting, running) = (@count_waiting(others), @count_running())
   callers = waiting.map((name, count) => {
-    Caller { name, waiting: count, running: running.get(name) else 0, hand: @hand_of(name) }
+    Caller {
+      name,
+      waiting: count,
+      running: running.get(name) else 0,
+      refused: @tallies.refusals_of(name),
+      hand: @hand_of(name),
+    }
   })
 
   prove every caller in callers {

@@ -1,12 +1,19 @@
 // Works out which callers are flooding, and who shares their queues.
 import json
 
-pub data Caller { name: Text, waiting: Size, running: Size = 0, hand: List<Size> }
+pub data Caller {
+  name: Text,
+  waiting: Size,
+  running: Size = 0,
+  refused: Size = 0,  // Its refusals since it last had nothing waiting or running.
+  hand: List<Size>,
+}
 
 pub data Neighbor {
   name: Text,
   shared: List<Size>,  // The queues of its hand that are also in some flood's.
   is_trapped: Bool,    // Whether that's all of them, so that it has no way around the floods.
+  refused: Size = 0,   // Its refusals since it last had nothing waiting or running.
 }
 
 pub data Report {
@@ -20,13 +27,15 @@ pub data Report {
 
 Caller is Shown {
   fn text(self) -> Text {
-    "Caller \{ name: {json.quote(@name)}, waiting: {@waiting}, running: {@running}, hand: {@hand} }"
+    "Caller \{ name: {json.quote(@name)}, waiting: {@waiting}, running: {@running}, "
+      + "refused: {@refused}, hand: {@hand} }"
   }
 }
 
 Neighbor is Shown {
   fn text(self) -> Text {
-    "Neighbor \{ name: {json.quote(@name)}, shared: {@shared}, is_trapped: {@is_trapped} }"
+    "Neighbor \{ name: {json.quote(@name)}, shared: {@shared}, is_trapped: {@is_trapped}, "
+      + "refused: {@refused} }"
   }
 }
 
@@ -59,10 +68,10 @@ pub fn report(callers: [Caller], flood_size: Int) -> Report {
     invariant neighbors == neighbors_among(callers[..at], flood_size, floods)
 
     shared = caller.hand.filter(queue => flooded.has(queue))
-    prove shared == as_neighbor(caller.name, caller.hand, floods).shared
+    prove shared == as_neighbor(caller.name, caller.hand, caller.refused, floods).shared
     if caller.waiting < flood_size and not shared.is_empty() {
       is_trapped = shared.size == caller.hand.size
-      neighbors.push(Neighbor { name: caller.name, shared, is_trapped })
+      neighbors.push(Neighbor { name: caller.name, shared, is_trapped, refused: caller.refused })
     }
   }
 
@@ -78,15 +87,15 @@ pub spec fn shares_a_queue(hand: [Size], floods: [Caller]) -> Bool {
   hand.any(queue => is_flooded(queue, floods))
 }
 
-pub spec fn as_neighbor(name: Text, hand: List<Size>, floods: [Caller]) -> Neighbor {
+pub spec fn as_neighbor(name: Text, hand: List<Size>, refused: Size, floods: [Caller]) -> Neighbor {
   shared = hand.filter(queue => is_flooded(queue, floods))
-  Neighbor { name, shared, is_trapped: hand.all(queue => is_flooded(queue, floods)) }
+  Neighbor { name, shared, is_trapped: hand.all(queue => is_flooded(queue, floods)), refused }
 }
 
 pub spec fn neighbors_among(callers: [Caller], flood_size: Int, floods: [Caller]) -> [Neighbor] {
   callers
     .filter(caller => caller.waiting < flood_size and shares_a_queue(caller.hand, floods))
-    .map(caller => as_neighbor(caller.name, caller.hand, floods))
+    .map(caller => as_neighbor(caller.name, caller.hand, caller.refused, floods))
 }
 
 pub spec fn Report.is_in_order(self) -> Bool {

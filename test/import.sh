@@ -46,6 +46,16 @@ fn call_shared() {
 $(calls Jobs)
 }
 
+fn print_refusals() {
+  limits = Limits { concurrency: 2, queues: 1, hand_size: 1, queue_length: 3 }
+  var jobs = FairQueue<Job>.new(limits, "secret")
+  for name in "B1 A1 A2 A3 B2 A4 A5".words() {
+    _ = jobs.submit(name[..1], Job { name }, 10ms) catch _ {}
+  }
+
+  Console.print("{jobs.report(flood_size: 2, others: ["C"])}")
+}
+
 fn main() {
   no_limit = Limits { concurrency: 4, queues: 1, hand_size: 1, queue_length: 5 }
   for limits in [Limits { ..no_limit, caller_concurrency: 2 }, no_limit] {
@@ -53,6 +63,8 @@ fn main() {
     call_owned(edit jobs)
     with Jobs = FairQueue<Job>.new(limits, "secret") { call_shared() }
   }
+
+  print_refusals()
 }
 END
 
@@ -74,7 +86,7 @@ the ticket's request isn't running
 1 waiting and 2 running
 Usage { waiting: 1, used: 25000, charged: 45000 }
 A's hand is [0]
-Report { floods: [Caller { name: "A", waiting: 1, running: 1, hand: [0] }], neighbors: [Neighbor { name: "B", shared: [0], is_trapped: true }], refused: 1 }
+Report { floods: [Caller { name: "A", waiting: 1, running: 1, refused: 0, hand: [0] }], neighbors: [Neighbor { name: "B", shared: [0], is_trapped: true, refused: 1 }], refused: 1 }
 END
 
 cat >no_limit <<'END'
@@ -88,4 +100,8 @@ A's hand is [0]
 Report { floods: [], neighbors: [], refused: 1 }
 END
 
-cat with_limit with_limit no_limit no_limit | diff - printed
+cat >refusals <<'END'
+Report { floods: [Caller { name: "A", waiting: 2, running: 0, refused: 3, hand: [0] }], neighbors: [Neighbor { name: "B", shared: [0], is_trapped: true, refused: 1 }, Neighbor { name: "C", shared: [0], is_trapped: true, refused: 0 }], refused: 4 }
+END
+
+cat with_limit with_limit no_limit no_limit refusals | diff - printed

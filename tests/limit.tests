@@ -2,28 +2,7 @@
 import fairqueue { Caller, FairQueue, Full, Limits, Neighbor, Report, Ticket, Usage }
 import sim
 import tasks
-
-type Service { jobs: FairQueue<Text>, tickets: Map<Text, Ticket> = Map() }
-
-// Given two queues and hands of 1, this secret deals one to A and C, and the other to B.
-fn Service.new(limits: Limits) -> Service { Service { jobs: FairQueue.new(limits, "secret 6") } }
-
-fn Service.submit(edit self, names: Str) {
-  for name in names.words() { @tickets[name] = @jobs.submit(name[..1], name, 10ms) }
-}
-
-// Dispatches until that gives nothing, and lists what started.
-fn Service.drain(edit self) -> Text {
-  var names = List<Text>()
-  while @jobs.dispatch() is some(started) { names.push(started.request) }
-  names.join(" ")
-}
-
-fn Service.finish(edit self, name: Str, used: Duration = 10ms) {
-  @jobs.finish(@tickets[name], used)
-}
-
-fn Service.queue_of(self, name: Str) -> Size { @tickets[name].queue }
+import ./service { Service }
 
 const one_queue = Limits { concurrency: 4, queues: 1, hand_size: 1 }
 

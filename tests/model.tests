@@ -7,6 +7,8 @@ type Stage = waiting | running | finished(Int) | canceled
 
 type Request { caller: Text, queue: Int, estimate: Int, stage: Stage }
 
+type Refusal { caller: Text, is_forgotten: Bool = false }
+
 // What moves a queue: it skips ahead to a level, or starts the request with an id.
 type Move = skip_to(Int) | start(Int)
 
@@ -16,7 +18,7 @@ type Model {
   line: List<Int> = [],           // The queues that have requests waiting, longest wait first.
   moves: List<(Int, Move)> = [],  // Each has its queue.
   level: Int = 0,
-  refused: Int = 0,
+  refusals: List<Refusal> = [],
 }
 
 fn Model.total(self, queue: Int, amount: fn(Request) -> Int) -> Int {
@@ -87,7 +89,7 @@ fn Model.skip_newly_ready(edit self, were_ready: [Int]) {
 // Returns the queue that the request joined.
 fn Model.submit(edit self, caller: Str, hand: [Size], estimate: Int) -> Int? {
   with_room = hand.filter(queue => @waiting(queue) < @limits.queue_length)
-  if with_room.is_empty() { @refused += 1 }
+  if with_room.is_empty() { @refusals.push(Refusal { caller }) }
   queue = try with_room.min_by(each_queue => @load(each_queue))
   were_ready = @ready()
   @line.push_unique(queue)
@@ -118,6 +120,18 @@ fn Model.move(edit self, id: Int, stage: Stage) {
   }
 }
 
+// Nothing is kept of a caller with nothing waiting or running.
+fn Model.forget_idle_callers(edit self) {
+  present = @requests.filter(r => r.stage is :waiting | :running).map(r => r.caller)
+  for edit refusal in @refusals {
+    if not present.has(refusal.caller) { refusal.is_forgotten = true }
+  }
+}
+
+fn Model.refused(self, caller: Str) -> Int {
+  @refusals.count(refusal => refusal.caller == caller and not refusal.is_forgotten)
+}
+
 // Goes through the counts from the highest, and through the names in order for each count.
 fn Model.report(self, flood_size: Int, others: [Text], hand_of: fn(Str) -> List<Size>) -> Report {
   present = @requests.filter(request => request.stage is :waiting | :running)
@@ -128,7 +142,7 @@ fn Model.report(self, flood_size: Int, others: [Text], hand_of: fn(Str) -> List<
     for name in names {
       if present.count(r => r.caller == name and r.stage is :waiting) == waiting {
         running = present.count(r => r.caller == name and r.stage is :running)
-        floods.push(Caller { name, waiting, running, hand: hand_of(name) })
+        floods.push(Caller { name, waiting, running, refused: @refused(name), hand: hand_of(name) })
       }
     }
   }
@@ -138,12 +152,13 @@ fn Model.report(self, flood_size: Int, others: [Text], hand_of: fn(Str) -> List<
     for name in names {
       shared = hand_of(name).filter(queue => floods.any(flood => flood.hand.has(queue)))
       if shared.size == count and not floods.any(flood => flood.name == name) {
-        neighbors.push(Neighbor { name, shared, is_trapped: count == @limits.hand_size })
+        is_trapped = count == @limits.hand_size
+        neighbors.push(Neighbor { name, shared, is_trapped, refused: @refused(name) })
       }
     }
   }
 
-  Report { floods, neighbors, refused: @refused }
+  Report { floods, neighbors, refused: @refusals.size }
 }
 
 // These are small, so that hands overlap, queues fill up and positions tie.
@@ -216,6 +231,7 @@ fn Pair.take_step(edit self, step: Step) {
     :report(flood_size, others) => @report(flood_size, others.map(n => "caller {n + 2}"))
   }
 
+  @model.forget_idle_callers()
   expect @jobs.waiting_count() == @model.count(:waiting)
   expect @jobs.running_count() == @model.count(:running)
   for queue in 0..@model.limits.queues {

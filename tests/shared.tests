@@ -2,7 +2,7 @@ import fairqueue { FairQueue, Limits, NotRunning }
 import tasks
 
 shared port Jobs = FairQueue<Int>
-shared port Outcomes = Ledger { add, begin_work, end_work, snapshot }
+shared port Outcomes = Ledger { add, add_refused, begin_work, end_work, snapshot }
 
 type Ledger {
   ids: List<Int> = [],
@@ -10,6 +10,7 @@ type Ledger {
   most_at_work: Int = 0,
   most_of_one_caller: Int = 0,
   used: Int = 0,
+  refused: Int = 0,
 }
 
 fn caller_of(id: Int) -> Int {
@@ -17,6 +18,11 @@ fn caller_of(id: Int) -> Int {
 }
 
 fn Ledger.add(edit self, id: Int) { @ids.push(id) }
+
+fn Ledger.add_refused(edit self, id: Int) {
+  @add(id)
+  @refused += 1
+}
 
 fn Ledger.begin_work(edit self, id: Int) {
   @at_work[caller_of(id)] += 1
@@ -37,7 +43,10 @@ const limits = Limits { concurrency: 2, queues: 4, hand_size: 2, queue_length: 2
 // Each client gives up after a few milliseconds, which races with its request's turn.
 fn client(id: Int) {
   _ = tasks.sleep(id * 300us)
-  ticket = Jobs.submit("caller {id % 3}", id, 1ms) catch full { return Outcomes.add(full.request) }
+  ticket = Jobs.submit("caller {id % 3}", id, 1ms) catch full {
+    return Outcomes.add_refused(full.request)
+  }
+
   changed.wake_all()
   _ = tasks.sleep(id % 5 * 1ms)
   if Jobs.cancel(ticket) is some(request) {
@@ -80,6 +89,7 @@ fn serve_everyone() {
   expect 1 <= ledger.most_at_work <= 2
   expect Jobs.waiting_count() == 0 and Jobs.running_count() == 0
   expect List.filled_by(4, queue => Jobs.usage(queue).charged).sum() == ledger.used
+  expect Jobs.report(flood_size: 1, others: []).refused == ledger.refused
 }
 
 test "when tasks share it, each request is refused, canceled or run, exactly once"
@@ -92,4 +102,17 @@ test "that holds with a limit on each caller too, which none of them passes"
       Outcomes = Ledger {} {
   serve_everyone()
   expect Outcomes.snapshot().most_of_one_caller == 1
+}
+
+test "when tasks are refused at the same time, each refusal counts for its own caller"
+    with Jobs = FairQueue<Int>.new(Limits { ..limits, queues: 2 }, "secret") {
+  for n in 0..4 { _ = Jobs.submit("caller {n}", n, 1ms) }
+  senders = [1, 2, 3, 2, 3, 3]
+  simulate(() => tasks.map_index(senders.size, id => {
+    _ = Jobs.submit("caller {senders[id]}", id, 1ms) catch _ {}
+    seen = Jobs.report(flood_size: 1, others: [])
+    expect seen.floods.sum(flood => flood.refused) == seen.refused
+  }))
+
+  expect Jobs.report(flood_size: 1, others: []).floods.map(flood => flood.refused) == [0, 1, 2, 3]
 }

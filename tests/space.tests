@@ -47,6 +47,32 @@ test "it holds no more after 16,000 callers than after 160" {
   expect bytes_held(jobs) == early
 }
 
+test "callers that are only ever refused take no space" {
+  var jobs = FairQueue<Int>.new(Limits { ..limits, queues: 2 }, "secret")
+  for n in 0..4 { _ = jobs.submit("flood", n, 1ms) }
+  early = bytes_held(jobs)
+  for n in 0..16_000 {
+    _ = jobs.submit("caller {n}", n, 1ms) catch _ {}
+  }
+
+  expect jobs.report(flood_size: 1).refused == 16_000 and bytes_held(jobs) == early
+}
+
+test "floods leave no counts of refusals behind" {
+  var jobs = FairQueue<Int>.new(Limits { ..limits, caller_concurrency: each(none, 1) }, "secret")
+  var early = 0
+  for flood in 0..1000 {
+    for n in 0..6 {
+      _ = jobs.submit("flood {flood}", n, 1ms) catch _ {}
+    }
+
+    while jobs.dispatch() is some(started) { jobs.finish(started.ticket, 1ms) }
+    if flood == 10 { early = bytes_held(jobs) }
+  }
+
+  expect jobs.report(flood_size: 1).refused == 2000 and bytes_held(jobs) == early
+}
+
 test "the measure sees a caller's name while its request is held" {
   var jobs = FairQueue<Int>.new(limits, "secret")
   empty = bytes_held(jobs)

@@ -150,8 +150,17 @@ pub port type FairQueue<T: Owned> {
     }
   }
 
-  // Nothing but a submit changes the total of refusals.
+  // `tallies` knows of just the requests that are here.
+  claim every name: Text { @tallies.requests_of(name) == @requests_from(name) }
+
+  // Nothing but a submit changes the total of refusals, or the count of a caller that's still here.
   claim every pub method except [submit] { @refused == old @refused }
+  claim every pub method except [submit] {
+    every name: Text {
+      @tallies.refusals_of(name)
+        == if @requests_from(name) > 0 { (old @tallies).refusals_of(name) } else { 0 }
+    }
+  }
 
   // `furthest` misses no queue that's ahead.
   claim every queue in @queues { queue.account.settled <= max(@level, @furthest) }
@@ -207,7 +216,14 @@ pub fn FairQueue.submit(edit self, caller: Str, take request: T, estimate: Work)
     identical(self, FairQueue { ..before, refused: @refused, tallies: @tallies })
   }
 
+  // A refusal counts once in the total, and for nobody but its caller.
   claim @refused == before.refused + if fails { 1 } else { 0 }
+  claim every name: Text {
+    @tallies.refusals_of(name)
+      == before.tallies.refusals_of(name)
+        + if fails and name == caller and before.requests_from(name) > 0 { 1 } else { 0 }
+  }
+
   claim if succeeds { is_lightest(before, dealt, result.queue) }
   claim if succeeds { before.events <= result.serial < @events }
   claim if succeeds {
@@ -423,6 +439,7 @@ pub fn FairQueue.report(self, flood_size: Count, others: [Text] = []) -> Report 
   }
 
   claim every flood in result.floods { flood.running == @running_from(flood.name) }
+  claim every flood in result.floods { flood.refused == @tallies.refusals_of(flood.name) }
   claim every name: Text {
     result.floods.any(flood => flood.name == name) == (@waiting_from(name) >= flood_size)
   }
@@ -457,10 +474,12 @@ pub fn FairQueue.report(self, flood_size: Count, others: [Text] = []) -> Report 
     }
   })
 
+  prove callers.all_distinct(caller => caller.name)
   prove every caller in callers {
     @is_covered(caller.name, others)
       and caller.waiting == @waiting_from(caller.name)
       and caller.running == @running_from(caller.name)
+      and caller.refused == @tallies.refusals_of(caller.name)
       and caller.hand == @hand_of(caller.name)
   }
 
@@ -921,6 +940,10 @@ spec fn run_by(caller: Str, runs: [Running]) -> Int { runs.count(run => run.call
 
 spec fn FairQueue.running_from(self, caller: Str) -> Int {
   @queues.sum(queue => run_by(caller, queue.account.running))
+}
+
+spec fn FairQueue.requests_from(self, caller: Str) -> Int {
+  @waiting_from(caller) + @running_from(caller)
 }
 
 // Whether a report knows of this caller.

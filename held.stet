@@ -26,6 +26,8 @@ pub proof fn forgets_idle_callers(jobs: FairQueue<Int>, caller: Text) {
     }
   }
 
+  claim jobs.tallies.knows(caller) == (jobs.requests_from(caller) > 0)
+
   if jobs.holds is some(kept) { holds.knows_means(kept, caller) }
 }
 

@@ -6,6 +6,12 @@ import ./fairqueue { unreachable }
 type Tally { requests: Size = 0, refused: Size = 0 }
 
 pub type Tallies { by_caller: Map<Text, Tally> }
+  claim every _, tally in @by_caller { tally.requests > 0 }
+
+  // A new field that could grow with the callers is refused here.
+  claim every pub method {
+    identical(self, Tallies { ..old self, by_caller: @by_caller })
+  }
 
 pub fn Tallies.new() -> Tallies { Tallies { by_caller: Map() } }
 
@@ -13,15 +19,49 @@ pub fn Tallies.refusals_of(self, caller: Str) -> Size { @by_caller.get(caller)?.
 
 // A refusal never adds a record, or anyone could use up memory by being refused under new names.
 pub fn Tallies.add_refusal(edit self, caller: Str) {
+  spec before = old self
+
+  claim every name: Text { @requests_of(name) == before.requests_of(name) }
+  claim every name: Text {
+    @refusals_of(name) == before.refusals_of(name) + Int(name == caller and @requests_of(name) > 0)
+  }
+
   if edit @by_caller.get(caller) is some(tally) { tally.refused += 1 }
 }
 
 pub fn Tallies.add_request(edit self, caller: Str) {
+  spec before = old self
+
+  claim every name: Text {
+    @requests_of(name) == before.requests_of(name) + Int(name == caller)
+  }
+
+  claim every name: Text { @refusals_of(name) == before.refusals_of(name) }
+
   @by_caller.get_or_insert(caller, Tally {}).requests += 1
 }
 
 // Forgets the caller if that was its last request.
 pub fn Tallies.end_request(edit self, caller: Str) {
+  proved require @requests_of(caller) > 0
+  spec before = old self
+
+  claim every name: Text {
+    @requests_of(name) == before.requests_of(name) - Int(name == caller)
+  }
+
+  claim every name: Text {
+    @refusals_of(name) == if @requests_of(name) > 0 { before.refusals_of(name) } else { 0 }
+  }
+
   edit tally = @by_caller.get(caller) else unreachable()
   if tally.requests > 1 { tally.requests -= 1 } else { @by_caller.swap_remove(caller) }
+}
+
+// The claims are written in terms of these definitions, which are never compiled.
+
+pub spec fn Tallies.knows(self, caller: Str) -> Bool { @by_caller.has(caller) }
+
+pub spec fn Tallies.requests_of(self, caller: Str) -> Int {
+  @by_caller.get(caller)?.requests else 0
 }

@@ -58,6 +58,21 @@ fn time_lone_flood(limits: Limits) {
   Console.print("{limits}\n  {nanos} ns a request, for a flood alone")
 }
 
+// The flood fills every queue. Then it's refused, in turn with a caller that has nothing there.
+fn time_refusals(queue_length: Count) {
+  var jobs = FairQueue<Int>.new(Limits { concurrency: 1, queues: 6, queue_length }, "secret")
+  for n in 0..6 * queue_length { _ = jobs.submit("flood", n, 1ms) }
+
+  began = Clock.monotonic()
+  for round in 0..rounds {
+    _ = jobs.submit(if round % 2 == 0 { "flood" } else { "trapped" }, round, 1ms) catch _ {}
+  }
+
+  nanos = (Clock.monotonic() - began).micros() * 1000 / rounds
+  refused = jobs.report(flood_size: 1).refused
+  Console.print("Refusing {refused} with {jobs.waiting_count()} waiting\n  {nanos} ns a refusal")
+}
+
 // In a single queue, each of a neighbor's requests has to pass the floods' whole backlog.
 fn time_passing(backlog: Count, floods: Count) {
   limits = Limits {
@@ -101,4 +116,6 @@ fn main() {
   for (backlog, floods) in [(1, 1), (50, 1), (50, 2), (100_000, 1), (100_000, 2)] {
     time_passing(backlog, floods)
   }
+
+  for queue_length in [50, 1_000_000] { time_refusals(queue_length) }
 }

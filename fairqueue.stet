@@ -464,12 +464,13 @@ pub fn FairQueue.report(self, flood_size: Count, others: [Text] = []) -> Report 
   }
 
   (waiting, running) = (@count_waiting(others), @count_running())
+  refused = @tallies.only_refused()
   callers = waiting.map((name, count) => {
     Caller {
       name,
       waiting: count,
       running: running.get(name) else 0,
-      refused: @tallies.refusals_of(name),
+      refused: refused.refusals_of(name),
       hand: @hand_of(name),
     }
   })

@@ -17,6 +17,13 @@ pub fn Tallies.new() -> Tallies { Tallies { by_caller: Map() } }
 
 pub fn Tallies.refusals_of(self, caller: Str) -> Size { @by_caller.get(caller)?.refused else 0 }
 
+// Leaves out the callers with no refusals, which makes it quicker to look up a great many.
+pub fn Tallies.only_refused(self) -> Tallies {
+  claim every name: Text { result.refusals_of(name) == @refusals_of(name) }
+
+  Tallies { by_caller: @by_caller.filter((_, tally) => tally.refused > 0) }
+}
+
 // A refusal never adds a record, or anyone could use up memory by being refused under new names.
 pub fn Tallies.add_refusal(edit self, caller: Str) {
   spec before = old self

@@ -39,7 +39,7 @@ fn main() {
 | `dispatch()` | Returns the next request and its ticket, and charges its queue the estimate. It returns none if nothing is waiting, every waiting request is held, or `concurrency` requests are running. |
 | `finish(ticket, used)` | Replaces the estimate with the work that was used, and lets another request run. It fails with `NotRunning` for a ticket that hasn't started or has already finished. |
 | `cancel(ticket)` | Takes back a request that's still waiting, or returns none. |
-| `report(flood_size, others)` | Lists the floods, which are the callers with at least `flood_size` requests waiting, and their neighbors. For each flood, it says how many are waiting and running. For each neighbor, it says which queues are shared and whether that's all of its hand. It covers callers with a request waiting or running, and any that you name in `others`. To print it whole, write `"{report}"`. |
+| `report(flood_size, others)` | Lists the floods, which are the callers with at least `flood_size` requests waiting, and their neighbors. For each flood, it says how many are waiting and running. For each neighbor, it says which queues are shared and whether that's all of its hand. It also [counts refusals](#counting-refusals). It covers callers with a request waiting or running, and any that you name in `others`. To print it whole, write `"{report}"`. |
 | `hand_of(caller)`, `usage(queue)`, `waiting_count()`, `running_count()` | Show a caller's queues, a queue's length and charges in microseconds, and the totals. |
 
 - Finish every request that starts, even if its work fails. Until then it counts toward `concurrency`. Nothing is ever interrupted, so give long work a deadline.
@@ -50,7 +50,21 @@ fn main() {
 - An estimate is corrected when its request finishes, but should be of about the right size. One that's far too high holds its queue back until then, and everyone else waits while the queue makes up those turns. Ones that are far too low, such as zero, make a flood's backlog look light, so a busy neighbor may join it.
 - A negative estimate or duration panics, so measure with a monotonic clock.
 
-It holds at most `queues * queue_length + concurrency` requests, each with its caller's name, and nothing about a caller that has none of them. With the default limits, a request takes about 0.3 µs from `submit` to `finish` ([bench/main.stet](bench/main.stet)). That grows with the square of `hand_size` and the logarithm of `queues`, and a `cancel` may move half a queue. A `finish` takes about 4 ns more for each request that's running in the same queue.
+It holds at most `queues * queue_length + concurrency` requests, each with its caller's name. For each of those callers it keeps two counts and another copy of the name, and it keeps nothing about any other caller. With the default limits, a request takes about 0.3 µs from `submit` to `finish` ([bench/main.stet](bench/main.stet)). That grows with the square of `hand_size` and the logarithm of `queues`, and a `cancel` may move half a queue. A `finish` takes about 4 ns more for each request that's running in the same queue.
+
+## Counting refusals
+A large batch and a runaway client can have just as many requests waiting. Their refusals tell them apart.
+
+| In a report | What it counts |
+|-|-|
+| `flood.refused`, `neighbor.refused` | That caller's requests that were refused since it last had nothing waiting or running. |
+| `report.refused` | Every request that was refused since the FairQueue was made, whether or not its caller is listed. |
+
+A refusal counts once, for the caller that was refused and not for whoever filled its queues. A request that's held or canceled isn't a refusal. Making a report doesn't reset a count, and nor does having a request accepted.
+
+**A caller with nothing waiting or running shows 0, even if it has been refused.** Remembering such callers would let anyone use up memory with new names, so their refusals are only in the total. That includes a trapped neighbor that never gets a request in. So a count is never too high, but 0 doesn't show that a caller was never turned away. To follow particular callers through idle spells, count where you catch `Full`.
+
+With the default hand, a refusal takes about 35 ns, however long the queues are. Keeping track of who has a request here takes up to 40 ns of an accepted request's time, or about 0.5 µs with a million callers waiting at once.
 
 ## Keeping places free of a flood
 Hands protect a caller's room and its turn, but a flood of slow requests can still take every running place. `Limits { concurrency: 8, caller_concurrency: 4 }` lets no caller run more than 4 at once, counted over its whole hand.
@@ -71,15 +85,16 @@ Your program can say `must only panic explicitly`. It can't put the package's ca
 
 ## What's proved
 - **Hands.** A hand has `hand_size` different queues, and a caller's hand never changes. It's dealt from the secret that you gave, the limits and the name, and from nothing else. That the hash makes use of every byte, and spreads hands evenly, is only tested. That it can't be predicted rests on SipHash.
-- **Refusals.** A request is refused exactly when every queue in its hand is full, and a refusal changes nothing. Otherwise it joins the lightest queue in its hand that has room, and never joins a backlog while an empty queue in its hand is no further ahead. However much a flood sends, it can't get a caller refused that has room in a queue outside the flood's hand.
+- **Refusals.** A request is refused exactly when every queue in its hand is full, and a refusal changes nothing but the counts of refusals. Otherwise it joins the lightest queue in its hand that has room, and never joins a backlog while an empty queue in its hand is no further ahead. However much a flood sends, it can't get a caller refused that has room in a queue outside the flood's hand.
+- **Counts of refusals.** The total starts at 0, and each refusal adds one to it. A refusal also adds one to its caller's count if that caller has something waiting or running, and never to another's. Nothing else changes them, except that a count returns to 0 when its caller's last request ends. The rules here for what's accepted and what starts don't depend on the counts. That ties don't either is only tested.
 - **Charges.** A queue's charge is always the work reported for its finished requests, plus the estimates of those that are running. Finishing a request adds exactly the reported work to its own queue, once, and nothing to any other.
 - **Limits.** No more than `concurrency` requests run, no caller runs more than `caller_concurrency`, and no more than `queue_length` wait in a queue. `dispatch` returns none exactly when `concurrency` are running or nothing is waiting that isn't held.
 - **Held requests.** A held request never starts. A caller's oldest waiting request is held only while that caller has something running, and once it's released, it's never held again ([held.stet](held.stet), [holds.stet](holds.stet)).
 - **Requests.** An accepted request stays in its queue until it's started or canceled, and only one of those happens, once. A FairQueue never issues the same ticket twice.
 - **Turns.** `dispatch` starts the oldest request that isn't held, in the queue with the lowest position of those that have one. A position is a queue's charge plus the turns that it has skipped. A queue skips only as NOTES.md says, and its position is worked out from the levels that it has skipped to, the work that it has used and the estimates of requests that are still running. The level never goes back or rises past a queue with a request that isn't held, and once nothing is waiting or running, no queue is ahead of it. How ties are broken, here and between equally light queues, is only tested.
 - **No starving.** For as long as a queue has a request that isn't held, no other queue finishes more than four rounds of work beyond what that one finishes, whatever calls are made ([shares.stet](shares.stet)). A round is `concurrency` times the longest estimate or duration that has ever been given, and each request counts for at least a microsecond. This bounds work and not time, so it's for you to keep dispatching and finishing. The closer shares below are only tested.
-- **Space.** No more than `queues * queue_length + concurrency` requests are kept, and calls change nothing else but a fixed set of numbers and, with `caller_concurrency`, a record of each caller's requests. No caller has a record unless it has something waiting or running. The bytes that this takes are only tested, and a name's length isn't limited.
-- **Reports.** The floods are exactly the callers with at least `flood_size` requests waiting, with their true hands and counts of waiting and running requests. The neighbors are exactly the other covered callers that share a queue with one, with the queues that they share and whether that's all of them. Each is listed once, in the order that NOTES.md gives.
+- **Space.** No more than `queues * queue_length + concurrency` requests are kept, and calls change nothing else but a fixed set of numbers, two counts for each caller and, with `caller_concurrency`, a record of its requests. No caller has counts or a record unless it has something waiting or running. The bytes that this takes are only tested, and a name's length isn't limited.
+- **Reports.** The floods are exactly the callers with at least `flood_size` requests waiting, with their true hands and counts of waiting and running requests. The neighbors are exactly the other covered callers that share a queue with one, with the queues that they share and whether that's all of them. Each is listed once, in the order that NOTES.md gives. The counts of refusals and their total are the ones above.
 - **Indexes.** No order of calls makes an index go out of range.
 
 The proofs are checked for the request types that this project uses, such as Int, and your release checks the one about indexes for yours. These are only tested:

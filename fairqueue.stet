@@ -361,6 +361,8 @@ pub fn FairQueue.finish(edit self, ticket: Ticket, used: Work) fails NotRunning 
 
   claim if succeeds { @is_level_after(before) }
 
+  // Without this, an importer's release has a long search to show that the caller has records.
+  proof counts_each_run(self, ticket.queue)
   edit queue = @queues.get(ticket.queue) else fail NotRunning {}
   at = queue.account.running.find_where(run => run.serial == ticket.serial) else fail NotRunning {}
   changed = record(edit @holds, queue.account.running[at].caller, :finish)
@@ -705,6 +707,11 @@ fn Queue.push(edit self, take entry: Waiting<T>) {
     }
   }
 
+  claim every name: Text {
+    sent_by(name, @waiting.items())
+      == sent_by(name, before.waiting.items()) + Int(name == old entry.caller)
+  }
+
   @waiting_work += entry.weight()
   @waiting.push_back(entry)
 }
@@ -728,6 +735,11 @@ fn Queue.remove(edit self, at: Size) -> Waiting<T> {
           == (before.has(name, serial) and not (name == result.caller and serial == result.serial))
       }
     }
+  }
+
+  claim every name: Text {
+    sent_by(name, @waiting.items())
+      == sent_by(name, before.waiting.items()) - Int(name == result.caller)
   }
 
   entry = @waiting.remove(at)

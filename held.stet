@@ -45,11 +45,12 @@ spec fn FairQueue.has_older(self, caller: Str, serial: Int) -> Bool {
 }
 
 // Whether this request is waiting in the queue.
-spec fn Queue.has(self, caller: Str, serial: Int) -> Bool {
+spec fn Queue.has(self, caller: Str, serial: Int) -> Bool { is_in(@waiting, caller, serial) }
+
+// This is given only the requests, so a proof needn't look inside it when other fields change.
+spec fn is_in<T: Owned>(waiting: Deque<Waiting<T>>, caller: Str, serial: Int) -> Bool {
   opaque
-  any i in 0..@waiting.size {
-    @waiting[i].caller == caller and @waiting[i].serial == serial
-  }
+  any i in 0..waiting.size { waiting[i].caller == caller and waiting[i].serial == serial }
 }
 
 spec fn FairQueue.has_one_not_held(self, queue: Int) -> Bool {
@@ -122,6 +123,12 @@ proof fn all_ready_unless_held<T: Owned>(jobs: FairQueue<T>) {
     jobs.queues[queue].is_ready == jobs.has_one_not_held(queue)
   } by {
     ready_unless_held(jobs, queue)
+  }
+}
+
+proof fn counts_each_run<T: Owned>(jobs: FairQueue<T>, queue: Size) {
+  claim every run in jobs.runs(queue) {
+    jobs.running_from(run.caller) > 0 and jobs.tallies.requests_of(run.caller) > 0
   }
 }
 

@@ -81,28 +81,30 @@ A waiting request is *held* if its caller is at that limit, or is one short of i
 - **Adding the package** takes about 10 seconds, and doesn't wait for its claims to be proved.
 - **A release** takes about 30 seconds longer, mostly to prove some of the package's claims again for your type of request. That's cached, so it isn't repeated after an ordinary edit of your code. Commit the proofs/found/ that it writes, which saves other machines about 10 of those seconds.
 
-Your program can say `must only panic explicitly`. It can't put the package's calls under the stricter `must not panic`, since the overflow of counters and totals is checked at run time.
+Your program can say `must only panic explicitly`, and then has to show that its durations aren't negative and that a number given to `usage` is in range. For now, it can only share a queue through a port that lists its calls and leaves out `usage`, which is a bug ([REVIEWS.md](REVIEWS.md)). It can't put the package's calls under the stricter `must not panic`, since the overflow of counters and totals is checked at run time.
 
 ## What's proved
+A queue's *position* is its charge plus any turns that it has skipped, and the *level* is the position that the turns have reached. NOTES.md has the full rules.
+
 - **Hands.** A hand has `hand_size` different queues, and a caller's hand never changes. It's dealt from the secret that you gave, the limits and the name, and from nothing else. That the hash makes use of every byte, and spreads hands evenly, is only tested. That it can't be predicted rests on SipHash.
-- **Refusals.** A request is refused exactly when every queue in its hand is full, and a refusal changes nothing but the counts of refusals. Otherwise it joins the lightest queue in its hand that has room, and never joins a backlog while an empty queue in its hand is no further ahead. However much a flood sends, it can't get a caller refused that has room in a queue outside the flood's hand.
-- **Counts of refusals.** The total starts at 0, and each refusal adds one to it. A refusal also adds one to its caller's count if that caller has something waiting or running, and never to another's. Nothing else changes them, except that a count returns to 0 when its caller's last request ends. The rules here for what's accepted and what starts don't depend on the counts. That ties don't either is only tested.
+- **Refusals.** A request is refused exactly when every queue in its hand is full, and a refusal changes nothing but the counts of refusals. Otherwise it joins the lightest queue in its hand that has room, going by the estimates. Even if those are wrong, it never joins a backlog while its hand has an empty queue whose position is no higher. However much a flood sends, it can't get a caller refused that has room in a queue outside the flood's hand.
+- **Counts of refusals.** The total starts at 0, and each refusal adds one to it. A refusal also adds one to its caller's count if that caller has something waiting or running, and never to another's. Nothing else changes them, except that a count returns to 0 when its caller's last request ends. The counts have no effect on what's accepted or what starts, though where there's a tie, that's only tested.
 - **Charges.** A queue's charge is always the work reported for its finished requests, plus the estimates of those that are running. Finishing a request adds exactly the reported work to its own queue, once, and nothing to any other.
 - **Limits.** No more than `concurrency` requests run, no caller runs more than `caller_concurrency`, and no more than `queue_length` wait in a queue. `dispatch` returns none exactly when `concurrency` are running or nothing is waiting that isn't held.
-- **Held requests.** A held request never starts. A caller's oldest waiting request is held only while that caller has something running, and once it's released, it's never held again ([held.stet](held.stet), [holds.stet](holds.stet)).
+- **Held requests.** A held request never starts. A caller's oldest waiting request is held only while that caller has something running, and once that request is released, it's never held again ([held.stet](held.stet), [holds.stet](holds.stet)).
 - **Requests.** An accepted request stays in its queue until it's started or canceled, and only one of those happens, once. A FairQueue never issues the same ticket twice.
-- **Turns.** `dispatch` starts the oldest request that isn't held, in the queue with the lowest position of those that have one. A position is a queue's charge plus the turns that it has skipped. A queue skips only as NOTES.md says, and its position is worked out from the levels that it has skipped to, the work that it has used and the estimates of requests that are still running. The level never goes back or rises past a queue with a request that isn't held, and once nothing is waiting or running, no queue is ahead of it. How ties are broken, here and between equally light queues, is only tested.
-- **No starving.** For as long as a queue has a request that isn't held, no other queue finishes more than four rounds of work beyond what that one finishes, whatever calls are made ([shares.stet](shares.stet)). A round is `concurrency` times the longest estimate or duration that has ever been given, and each request counts for at least a microsecond. This bounds work and not time, so it's for you to keep dispatching and finishing. The closer shares below are only tested.
-- **Space.** No more than `queues * queue_length + concurrency` requests are kept, and calls change nothing else but a fixed set of numbers, two counts for each caller and, with `caller_concurrency`, a record of its requests. No caller has counts or a record unless it has something waiting or running. The bytes that this takes are only tested, and a name's length isn't limited.
-- **Reports.** The floods are exactly the callers with at least `flood_size` requests waiting, with their true hands and counts of waiting and running requests. The neighbors are exactly the other covered callers that share a queue with one, with the queues that they share and whether that's all of them. Each is listed once, in the order that NOTES.md gives. The counts of refusals and their total are the ones above.
+- **Turns.** Of the queues with a request that isn't held, the one with the lowest position starts its oldest such request. A queue skips turns only as NOTES.md says, and an estimate counts in its position only until that request finishes. The level never goes back, and never rises past a queue with a request that isn't held. Once nothing is waiting or running, no queue is ahead of the level.
+- **No starving.** For as long as a queue has a request that isn't held, no other queue finishes more than four rounds of work beyond what that one finishes, whatever calls are made ([shares.stet](shares.stet)). A round is `concurrency` times the longest estimate or duration that has ever been given, and each request counts for at least a microsecond. So one very long request loosens this bound for good. It limits work and not time, so it's for you to keep dispatching and finishing.
+- **Space.** No more than `queues * queue_length + concurrency` requests are kept, and nothing is kept of a caller with nothing waiting or running. This limits requests and callers, and not bytes. A name can be of any length, and with `caller_concurrency`, a caller that has one request left in a queue can still take up memory for the backlog that it had there.
+- **Reports.** The floods are exactly the callers with at least `flood_size` requests waiting. The neighbors are exactly the other callers that share a queue with a flood, among those that have a request waiting or running or are named in `others`. Each is listed once, in the order that NOTES.md gives. Its queues, its counts and whether it's trapped are right, with refusals counted as above.
 - **Indexes.** No order of calls makes an index go out of range.
 
 The proofs are checked for the request types that this project uses, such as Int, and your release checks the one about indexes for yours. These are only tested:
-- That without `caller_concurrency`, queues which stay busy keep within one round of each other, with up to four floods and overlapping hands. When estimates are right, a caller with a fresh queue waits for at most one turn of each flooded queue.
+- That without `caller_concurrency`, queues which stay busy keep within one round of each other if their floods began together, and within two if some came later. That's with up to four floods and overlapping hands. When estimates are right, a caller with a fresh queue waits for at most one turn of each flooded queue.
 - That without it, once wrong estimates have been corrected, turns go exactly as they would have with right ones, if the same requests were started.
 - That under floods that never stop, every held request starts in the end. The steps of that are proved under Held requests, Turns and No starving, but not the whole.
-- That every call and every report agrees with a slow model, with and without `caller_concurrency`, which covers the ties.
-- That an importing program can be released, and can print a report. The scripts in test/ release the example above, the demo, and a program that makes every call ([test/import.sh](test/import.sh)).
+- How ties are broken, between equally light queues and between equal positions. Every call and every report is compared with a slow model, with and without `caller_concurrency`.
+- That an importing program can be released, and can print a report. The scripts in test/ release the example above, the demo, and a program that makes every call ([test/import.sh](test/import.sh)). None of those says `must only panic explicitly`.
 - That a FairQueue holds the same number of bytes after 16,000 callers as after 160.
 - That names picked to trap a caller under one secret don't trap it under another.
 - Use by several tasks at once.

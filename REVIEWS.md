@@ -37,3 +37,28 @@ I saw each of these, and any could hurt a user. README.md or NOTES.md names all 
 - 1.2 million random calls against a model that I wrote from NOTES.md, with and without the limit. They had many ties, durations from zero to the largest, tickets used twice, and names that were empty, long, or held quotes, NUL or an escape. Every answer and printed report agreed.
 - Releases for a dozen types of request, including an optional, a float, a stored function and another FairQueue, and of programs that make only one or two calls. Also a server that shares a queue, and Python and JavaScript libraries. Without `must only panic explicitly`, nothing in the package stopped one.
 - 30 million new callers, which stayed at 13 MB, and 200,000 hands, which were spread evenly. I also ran the demo, the benchmark and the tests of shared use.
+
+## 2027-01-08, of 6c6cfcf
+No new bug. The code hasn't changed since the review above, and its bug still happens. That review checked the code against the rules, so I looked at what the rules do to callers under load, and at other ways to import the package.
+
+### More gaps for the owner to decide
+I saw each of these, and none breaks a written rule. The secret is `"secret"`, and any limit that isn't given is the default.
+
+7. **With `caller_concurrency: 1`, one slow request stops a neighbor in all six of its queues, and the report blames the neighbor.** Use concurrency 2, and estimate every request at 10 ms.
+   - `n28` submits one request, which takes 10 s. It shares just one queue with `ann`, who submits ten requests of 10 ms at 0.9 s and each second after that. `n1` and `n2` share no queue with her, and each submits a request of 10 ms every 10 ms.
+   - Nothing of Ann's started for 57 s, and she was refused 264 times. At 60 s, `report(100)` listed her as the first flood, with 300 waiting and 204 refused, and didn't list `n28`. An owner who went by it would block her.
+   - With no limit, or a limit of 2, she was never refused, and only one of her requests waited over 5 s. README.md says that hands "protect a caller's room and its turn", and doesn't warn of this.
+8. **The demo can't be copied as it is into a server on several cores,** though README.md calls it "the one to copy for a server", and Stet's starters use four. With its `with Jobs` around `cores.each`, the program doesn't compile. With it inside, and `serve` in `router.background`, 200 requests were accepted and only 46 ran. The compiler warns of that, and both times says to use `locked port`. With that around `cores.each`, all 200 ran. Neither README.md nor the demo mentions `locked`.
+9. **With many floods, a report can miss floods and trapped callers.** `f0` to `f19` each submit 300, one after another, so the later ones find some of their queues full. `report(200)` listed 13 of the 20. Asked about 100,000 other callers, it showed 933 as trapped, though 4,838 were refused when they tried. `report(50)` had all 20 and all 4,838. README.md doesn't say how to choose `flood_size`.
+10. **A high estimate delays callers that share no queue with it.** With concurrency 8, a flood of 20 ms requests had one of 60 s that was estimated at an hour. A quiet caller outside its hand waited up to 2.85 s, against 11 ms when the estimate was right. README.md names this.
+11. **A report can't be sent as JSON, or logged whole.** An importer's `json.encode(report)` doesn't compile, and nor does a JSON record that holds one, because `Report` is Shown. `Log.line("{report}")` is cut at 1,000 bytes, which is about a dozen neighbors, and so loses the total of refusals. A printed name also keeps U+009B, U+2028 and U+202E unescaped, which JSON allows, but a terminal may act on.
+12. **Two costs that README.md names reach about a minute at large limits,** even without `caller_concurrency`. Finishing one caller's 100,000 running requests took 3.9 s, and 400,000 took 66 s. With `queue_length` 100,000, canceling a full hand in random order took 38 s.
+
+### What I tried
+- Timed simulations of up to 20 minutes, with one flood or ten, slow requests, bursts, and neighbors that share one queue or five. Each ran with no limit on each caller, and with 1, 2 and 4.
+- Four million random steps from four cores on a `locked port`, half of them with the limit. The requests accepted matched those started or canceled, and the refusals and charges added up exactly.
+- The demo's workers in an HTTP server, with a tenth of the jobs panicking, and a pool canceled with 2,000 running. No place was lost. Through a shared port, a negative duration or a bad queue number stopped only the isolated call that gave it.
+- Requests with a cleanup, which ran once each whether the request was refused, canceled, started or left waiting.
+- Releases of a package that wraps this one and of a program that imports that, a web page, a program with claims about its queue, and one with four types of request, which took 75 s. Also requests with 40 fields, 30 cases, or claims of their own. All passed, and so did `stet prove deps`. A type that says `must finish` can't be a request.
+- 20,000 random steps in a web page's test and natively, with non-ASCII names and durations up to the largest. The answers were the same.
+- A million queues, a report of 700,000 callers (under 2 s), and the overlap between the hands of 5 million pairs of consecutive names, which matched chance even with an empty secret.

@@ -1,4 +1,6 @@
 import random
+import sim
+import tasks
 
 fn make(limits: Limits) -> FairQueue<Text> { FairQueue.new(limits, "secret") }
 
@@ -77,6 +79,18 @@ test "a queue is charged the estimate, and then what was used instead" {
   expect jobs.usage(short.queue) == Usage { waiting: 0, used: 75_000, charged: 85_000 }
   jobs.finish(short, 1us)
   expect jobs.usage(short.queue) == Usage { waiting: 0, used: 75_001, charged: 75_001 }
+}
+
+fn stops_usage(jobs: FairQueue<Text>, queue: Int) -> Bool {
+  _ = tasks.isolated(() => jobs.usage(queue)) catch _ { return true }
+  false
+}
+
+test "asking for the usage of a queue that doesn't exist stops the call" {
+  sim.allow_panics(3)
+  jobs = make(Limits { concurrency: 1, queues: 8 })
+  expect [-1, 8, 1 << 40].all(queue => stops_usage(jobs, queue))
+  expect not [0, 7].any(queue => stops_usage(jobs, queue))
 }
 
 test "a request can't be finished before it starts, or twice" {

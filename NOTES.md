@@ -12,7 +12,7 @@
 6. My accepted request is never lost and never started twice. Even if it's held, it starts in the end unless it's canceled, as long as running requests finish and dispatching goes on.
 7. Queues take turns by the work that they've consumed, so a flood can't starve a queue that it doesn't share, for as long as that queue has a request that isn't held.
 8. The space that's used depends on the limits, and not on how many callers there have been. Nothing is kept of a caller with nothing waiting or running.
-9. The package never stops my program from being released, whichever calls it makes. I don't have to edit it, grant it access or write a proof about it.
+9. The package never stops my program from being released, whichever calls it makes and however it shares the queue. I don't have to edit it, grant it access or write a proof about it.
 10. No order of calls makes an index go out of range. A call can stop my program only for an argument that README.md rules out, or if a counter or a total overflows or memory runs out.
 11. Counting refusals never changes which requests are accepted, or when they start.
 12. My count of refusals never includes another caller's.

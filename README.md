@@ -48,7 +48,7 @@ fn main() {
 - Use a ticket only with the FairQueue that issued it. In another, it may stand for a different request.
 - One caller's requests are spread over its hand, so they may start out of order, unless `caller_concurrency` is 1.
 - An estimate is corrected when its request finishes, but should be of about the right size. One that's far too high holds its queue back until then, and everyone else waits while the queue makes up those turns. Ones that are far too low, such as zero, make a flood's backlog look light, so a busy neighbor may join it.
-- A negative estimate or duration panics, so measure with a monotonic clock.
+- A negative estimate or duration panics, so measure with a monotonic clock. So does giving `usage` a number that isn't from 0 to `queues - 1`.
 
 It holds at most `queues * queue_length + concurrency` requests, each with its caller's name. For each of those callers it keeps two counts and another copy of the name, and it keeps nothing about any other caller. With the default limits, a request takes about 0.3 µs from `submit` to `finish` ([bench/main.stet](bench/main.stet)). That grows with the square of `hand_size` and the logarithm of `queues`, and a `cancel` may move half a queue. A `finish` takes about 4 ns more for each request that's running in the same queue.
 
@@ -81,7 +81,7 @@ A waiting request is *held* if its caller is at that limit, or is one short of i
 - **Adding the package** takes about 10 seconds, and doesn't wait for its claims to be proved.
 - **A release** takes about 30 seconds longer, mostly to prove some of the package's claims again for your type of request. That's cached, so it isn't repeated after an ordinary edit of your code. Commit the proofs/found/ that it writes, which saves other machines about 10 of those seconds.
 
-Your program can say `must only panic explicitly`, and then has to show that its durations aren't negative and that a number given to `usage` is in range. For now, it can only share a queue through a port that lists its calls and leaves out `usage`, which is a bug ([REVIEWS.md](REVIEWS.md)). It can't put the package's calls under the stricter `must not panic`, since the overflow of counters and totals is checked at run time.
+Your program can say `must only panic explicitly`, however it shares the queue. It then has to show only that the values which it makes fit their types, such as that a duration isn't negative. It can't put the package's calls under the stricter `must not panic`, since the overflow of counters and totals is checked at run time.
 
 ## What's proved
 A queue's *position* is its charge plus any turns that it has skipped, and the *level* is the position that the turns have reached. NOTES.md has the full rules.
@@ -104,7 +104,7 @@ The proofs are checked for the request types that this project uses, such as Int
 - That without it, once wrong estimates have been corrected, turns go exactly as they would have with right ones, if the same requests were started.
 - That under floods that never stop, every held request starts in the end. The steps of that are proved under Held requests, Turns and No starving, but not the whole.
 - How ties are broken, between equally light queues and between equal positions. Every call and every report is compared with a slow model, with and without `caller_concurrency`.
-- That an importing program can be released, and can print a report. The scripts in test/ release the example above, the demo, and a program that makes every call ([test/import.sh](test/import.sh)). None of those says `must only panic explicitly`.
+- That an importing program can be released, and can print a report. The scripts in test/ release the example above, the demo, and a program that says `must only panic explicitly` and makes every call, on its own queue and through each kind of port ([test/import.sh](test/import.sh)).
 - That a FairQueue holds the same number of bytes after 16,000 callers as after 160.
 - That names picked to trap a caller under one secret don't trap it under another.
 - Use by several tasks at once.

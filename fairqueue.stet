@@ -419,12 +419,14 @@ pub fn FairQueue.running_count(self) -> Size {
   @running
 }
 
+// Panics if there's no such queue. A `require` would have to be proved by each strict program that
+// has this call in a port, even one that never makes it.
 pub fn FairQueue.usage(self, queue: Size) -> Usage {
-  require queue < @limits.queues
+  claim queue < @limits.queues
   claim result.waiting == @line(queue).size and result.used == @queues[queue].account.used
   claim result.charged == result.used + @runs(queue).sum(run => run.estimate.micros())
 
-  @queues[queue].usage()
+  (@queues.get(queue) else panic("there's no queue {queue}")).usage()
 }
 
 // Reports the floods, which are the callers with at least `flood_size` requests waiting, and the

@@ -1,4 +1,5 @@
 import fairqueue { FairQueue, Limits, NotRunning }
+import sim
 import tasks
 
 shared port Jobs = FairQueue<Int>
@@ -115,4 +116,12 @@ test "when tasks are refused at the same time, each refusal counts for its own c
   }))
 
   expect Jobs.report(flood_size: 1, others: []).floods.map(flood => flood.refused) == [0, 1, 2, 3]
+}
+
+test "a queue number that's out of range stops only the call that gave it"
+    with Jobs = FairQueue<Int>.new(limits, "secret") {
+  sim.allow_panics(1)
+  ticket = Jobs.submit("ann", 0, 1ms)
+  expect tasks.isolated(() => Jobs.usage(limits.queues)) fails tasks.StopReport { .. }
+  expect Jobs.usage(ticket.queue).waiting == 1
 }

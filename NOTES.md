@@ -1,7 +1,7 @@
 # Notes
 
 ## Open questions
-- **Should refusals be remembered for a caller with nothing waiting or running?** A report is meant to say how often each listed caller was refused, but rule 8 keeps nothing of such a caller, and here rule 8 wins. So a trapped neighbor that never gets a request in shows 0, however often it's turned away, and a caller's count ends with its last request. Exact counts for everyone would take space for every name that's ever refused. A table of fixed size could keep some of them, if rule 8 allowed it.
+None.
 
 ## Rules that must always hold
 1. My request is refused only when every queue in my hand is full. Otherwise it joins the lightest one that has room.
@@ -17,6 +17,7 @@
 11. Counting refusals never changes which requests are accepted, or when they start.
 12. My count of refusals never includes another caller's.
 13. A report's total is exactly the number of requests that were refused since the fair queue was made.
+14. The work that a report shows for me never includes another caller's.
 
 ## Other rules
 - A queue is full when `queue_length` requests are waiting in it. Running ones don't count, and a request needs room to wait even if it could start at once.
@@ -34,4 +35,5 @@
 - A report lists floods by most waiting, and neighbors by most queues shared, and then each by name. A flood is never listed as a neighbor.
 - A caller's count is of its refusals since it last had nothing waiting or running. A refusal at such a time counts only in the total, even if a later request is accepted. Nothing else resets a count.
 - A refusal counts once, whatever the size of the hand. A request that's held or canceled isn't a refusal.
+- A flood's work is the microseconds reported for its own finished requests, since it last had nothing waiting or running. Estimates don't count, and it has no effect on who is listed or in what order.
 - Callers' names are compared byte for byte. A printed report quotes them as JSON does.

@@ -1,11 +1,13 @@
 // Works out which callers are flooding, and who shares their queues.
 import json
+import ./fairqueue { Micros }
 
 pub data Caller {
   name: Text,
   waiting: Size,
   running: Size = 0,
   refused: Size = 0,  // Its refusals since it last had nothing waiting or running.
+  used: Micros = 0,   // The work that its finished requests have used since then.
   hand: List<Size>,
 }
 

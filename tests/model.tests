@@ -5,7 +5,7 @@ import random
 
 type Stage = waiting | running | finished(Int) | canceled
 
-type Request { caller: Text, queue: Int, estimate: Int, stage: Stage }
+type Request { caller: Text, queue: Int, estimate: Int, stage: Stage, is_forgotten: Bool = false }
 
 type Refusal { caller: Text, is_forgotten: Bool = false }
 
@@ -126,10 +126,20 @@ fn Model.forget_idle_callers(edit self) {
   for edit refusal in @refusals {
     if not present.has(refusal.caller) { refusal.is_forgotten = true }
   }
+
+  for edit request in @requests {
+    if not present.has(request.caller) { request.is_forgotten = true }
+  }
 }
 
 fn Model.refused(self, caller: Str) -> Int {
   @refusals.count(refusal => refusal.caller == caller and not refusal.is_forgotten)
+}
+
+fn Model.used_by(self, caller: Str) -> Int {
+  @requests
+    .filter(r => r.caller == caller and not r.is_forgotten)
+    .sum(r => if r.stage is :finished(used) { used } else { 0 })
 }
 
 // Goes through the counts from the highest, and through the names in order for each count.
@@ -142,7 +152,8 @@ fn Model.report(self, flood_size: Int, others: [Text], hand_of: fn(Str) -> List<
     for name in names {
       if present.count(r => r.caller == name and r.stage is :waiting) == waiting {
         running = present.count(r => r.caller == name and r.stage is :running)
-        floods.push(Caller { name, waiting, running, refused: @refused(name), hand: hand_of(name) })
+        (refused, used) = (@refused(name), @used_by(name))
+        floods.push(Caller { name, waiting, running, refused, used, hand: hand_of(name) })
       }
     }
   }

@@ -366,7 +366,7 @@ pub fn FairQueue.finish(edit self, ticket: Ticket, used: Work) fails NotRunning 
   edit queue = @queues.get(ticket.queue) else fail NotRunning {}
   at = queue.account.running.find_where(run => run.serial == ticket.serial) else fail NotRunning {}
   changed = record(edit @holds, queue.account.running[at].caller, :finish)
-  @tallies.end_request(queue.account.running[at].caller)
+  @tallies.end_request(queue.account.running[at].caller, used)
   queue.account.finish(at, used)
   @running = Size.of(@running - 1) else unreachable()
   @furthest = max(@furthest, queue.account.settled)
@@ -398,7 +398,7 @@ pub fn FairQueue.cancel(edit self, ticket: Ticket) -> T? {
   edit queue = try @queues.get(ticket.queue)
   Waiting { caller, request, .. } = queue.remove(try queue.find(ticket.serial))
   changed = record(edit @holds, caller, :cancel(ticket.queue, ticket.serial))
-  @tallies.end_request(caller)
+  @tallies.end_request(caller, used: 0s)
   @waiting = Size.of(@waiting - 1) else unreachable()
   update_turns(edit @queues, edit @turns, @holds, @level, ticket.queue, changed)
   @level_if_idle()
@@ -475,6 +475,7 @@ pub fn FairQueue.report(self, flood_size: Count, others: [Text] = []) -> Report 
       waiting: count,
       running: running.get(name) else 0,
       refused: refused.refusals_of(name),
+      used: if count >= flood_size { @tallies.used_by(name) } else { 0 },  // Only a flood shows it.
       hand: @hand_of(name),
     }
   })

@@ -30,7 +30,7 @@ pub data Report {
 Caller is Shown {
   fn text(self) -> Text {
     "Caller \{ name: {json.quote(@name)}, waiting: {@waiting}, running: {@running}, "
-      + "refused: {@refused}, hand: {@hand} }"
+      + "refused: {@refused}, used: {@used}, hand: {@hand} }"
   }
 }
 

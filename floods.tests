@@ -31,7 +31,7 @@ test "ties are listed by name, byte for byte, whatever order the callers came in
 test "a name is printed in quotes, and can't start a new line" {
   found = report([caller("a\"\n", 2, [0, 1]), caller("b\u{1b}", 0, [1, 2])], 2)
   expect "{found.floods}"
-    == `[Caller { name: "a\"\n", waiting: 2, running: 0, refused: 0, hand: [0, 1] }]`
+    == `[Caller { name: "a\"\n", waiting: 2, running: 0, refused: 0, used: 0, hand: [0, 1] }]`
   expect "{found.neighbors}"
     == `[Neighbor { name: "b\u001b", shared: [1], is_trapped: false, refused: 0 }]`
 }

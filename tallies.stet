@@ -1,9 +1,10 @@
-// Counts each caller's refusals, for as long as it has a request that's waiting or running.
+// Counts each caller's refusals and work, for as long as it has a request that's waiting or
+// running.
 //
 // Those requests are counted too, so that a refusal never has to search the queues for its caller.
-import ./fairqueue { unreachable }
+import ./fairqueue { Micros, Work, unreachable }
 
-type Tally { requests: Size = 0, refused: Size = 0 }
+type Tally { requests: Size = 0, refused: Size = 0, used: Micros = 0 }
 
 pub type Tallies { by_caller: Map<Text, Tally> }
   claim every _, tally in @by_caller { tally.requests > 0 }
@@ -16,6 +17,8 @@ pub type Tallies { by_caller: Map<Text, Tally> }
 pub fn Tallies.new() -> Tallies { Tallies { by_caller: Map() } }
 
 pub fn Tallies.refusals_of(self, caller: Str) -> Size { @by_caller.get(caller)?.refused else 0 }
+
+pub fn Tallies.used_by(self, caller: Str) -> Micros { @by_caller.get(caller)?.used else 0 }
 
 // Leaves out the callers with no refusals, which makes it quicker to look up a great many.
 pub fn Tallies.only_refused(self) -> Tallies {
@@ -48,8 +51,8 @@ pub fn Tallies.add_request(edit self, caller: Str) {
   @by_caller.get_or_insert(caller, Tally {}).requests += 1
 }
 
-// Forgets the caller if that was its last request.
-pub fn Tallies.end_request(edit self, caller: Str) {
+// Adds the work that a request used, or forgets the caller if that was its last.
+pub fn Tallies.end_request(edit self, caller: Str, used: Work) {
   proved require @requests_of(caller) > 0
   spec before = old self
 
@@ -62,7 +65,12 @@ pub fn Tallies.end_request(edit self, caller: Str) {
   }
 
   edit tally = @by_caller.get(caller) else unreachable()
-  if tally.requests > 1 { tally.requests -= 1 } else { @by_caller.swap_remove(caller) }
+  if tally.requests > 1 {
+    tally.requests -= 1
+    tally.used += used.micros()
+  } else {
+    @by_caller.swap_remove(caller)
+  }
 }
 
 // The claims are written in terms of these definitions, which are never compiled.

@@ -107,7 +107,7 @@ the ticket's request isn't running
 1 waiting and 2 running
 Usage { waiting: 1, used: 25000, charged: 45000 }
 A's hand is [0]
-Report { floods: [Caller { name: "A", waiting: 1, running: 1, refused: 0, hand: [0] }], neighbors: [Neighbor { name: "B", shared: [0], is_trapped: true, refused: 1 }], refused: 1 }
+Report { floods: [Caller { name: "A", waiting: 1, running: 1, refused: 0, used: 25000, hand: [0] }], neighbors: [Neighbor { name: "B", shared: [0], is_trapped: true, refused: 1 }], refused: 1 }
 END
 
 cat >no_limit <<'END'
@@ -122,7 +122,7 @@ Report { floods: [], neighbors: [], refused: 1 }
 END
 
 cat >refusals <<'END'
-Report { floods: [Caller { name: "A", waiting: 2, running: 0, refused: 3, hand: [0] }], neighbors: [Neighbor { name: "B", shared: [0], is_trapped: true, refused: 1 }, Neighbor { name: "C", shared: [0], is_trapped: true, refused: 0 }], refused: 4 }
+Report { floods: [Caller { name: "A", waiting: 2, running: 0, refused: 3, used: 0, hand: [0] }], neighbors: [Neighbor { name: "B", shared: [0], is_trapped: true, refused: 1 }, Neighbor { name: "C", shared: [0], is_trapped: true, refused: 0 }], refused: 4 }
 END
 
 # The owned queue and the three ports give the same answers.

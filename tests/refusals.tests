@@ -12,8 +12,8 @@ fn report(service: Service, others: [Text] = []) -> Report {
   service.jobs.report(flood_size: 2, others: others)
 }
 
-fn flood(name: Str, waiting: Size, running: Size, refused: Size) -> Caller {
-  Caller { name, waiting, running, refused, hand: [0] }
+fn flood(name: Str, waiting: Size, running: Size, refused: Size, used: Size = 0) -> Caller {
+  Caller { name, waiting, running, refused, used, hand: [0] }
 }
 
 fn trapped(name: Str, refused: Size) -> Neighbor {
@@ -47,7 +47,7 @@ test "a count goes on while requests are accepted, started, finished and cancele
   expect_refused(edit service, "A7")
   service.finish("A1")
   service.cancel("A2")
-  expect report(service).floods == [flood("A", waiting: 2, running: 0, refused: 3)]
+  expect report(service).floods == [flood("A", waiting: 2, running: 0, refused: 3, used: 10_000)]
   expect report(service).refused == 3
 }
 

@@ -125,3 +125,19 @@ test "a queue number that's out of range stops only the call that gave it"
   expect tasks.isolated(() => Jobs.usage(limits.queues)) fails tasks.StopReport { .. }
   expect Jobs.usage(ticket.queue).waiting == 1
 }
+
+test "when tasks finish at the same time, each request's work counts for its own caller"
+    with Jobs = FairQueue<Int>.new(Limits { concurrency: 6, queues: 1, hand_size: 1 }, "secret") {
+  senders = [1, 2, 3, 2, 3, 3]
+  tickets = senders.map(n => Jobs.submit("caller {n}", n, 1ms))
+  while Jobs.dispatch() is not none {}
+  for n in 0..4 { _ = Jobs.submit("caller {n}", n, 1ms) }
+  simulate(() => tasks.map_index(senders.size, id => {
+    Jobs.finish(tickets[id], senders[id] * 1ms)
+    seen = Jobs.report(flood_size: 1, others: [])
+    expect seen.floods.sum(flood => Int(flood.used)) == Jobs.usage(0).used
+  }))
+
+  floods = Jobs.report(flood_size: 1, others: []).floods
+  expect floods.map(flood => Int(flood.used)) == [0, 1000, 4000, 9000]
+}

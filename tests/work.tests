@@ -1,5 +1,13 @@
-// Examples of the work that a report shows for each flood.
-import fairqueue { FairQueue, Limits }
+// Examples of the work that a report shows for each flood. "A1" is caller A's first request.
+import fairqueue { FairQueue, Limits, Micros, NotRunning }
+import ./service { Service }
+
+const room_for_3 = Limits { concurrency: 2, queues: 1, hand_size: 1, queue_length: 3 }
+
+// Lists each flood's name, how many it has waiting and the work that it has used.
+fn floods_in(jobs: FairQueue<Text>, flood_size: Int) -> List<(Text, Size, Micros)> {
+  jobs.report(flood_size).floods.map(flood => (flood.name, flood.waiting, flood.used))
+}
 
 // A step starts one request, and finishes it in 10 ms.
 fn take_steps(edit jobs: FairQueue<Text>, count: Int) {
@@ -13,12 +21,46 @@ test "a stalled neighbor can be told from a flood that's being served" {
   var jobs = FairQueue<Text>.new(Limits { concurrency: 1, caller_concurrency: 1 }, "secret")
   slow = jobs.submit("n28", "slow", 10ms)
   expect jobs.dispatch()?.ticket == slow
-  for n in 1..=12 { _ = jobs.submit("ann", "ann {n}", 10ms) }
+  anns = List.filled_by(12, n => jobs.submit("ann", "ann {n + 1}", 10ms))
   for n in 1..=50 { _ = jobs.submit("n1", "n1 {n}", 10ms) }
   jobs.finish(slow, 10s)
 
   take_steps(edit jobs, 30)
+  expect floods_in(jobs, 5) == [("n1", 25, 250_000), ("ann", 7, 50_000)]
   floods = jobs.report(flood_size: 5).floods
-  expect floods.map(flood => (flood.name, flood.waiting)) == [("n1", 25), ("ann", 7)]
   expect "{floods[0]}".contains("used: 250000,") and "{floods[1]}".contains("used: 50000,")
+  take_steps(edit jobs, 10)
+  expect floods_in(jobs, 5) == [("n1", 15, 350_000), ("ann", 7, 50_000)]
+
+  expect jobs.cancel(anns[5]) == "ann 6"
+  expect jobs.dispatch()?.request == "ann 7"
+}
+
+test "a flood's work is what its own requests reported, until it's next idle" {
+  var service = Service(Limits { ..room_for_3, caller_concurrency: each(none, 2) })
+  service.submit("A1 B1 A2")
+  expect service.drain() == "A1 B1"
+  expect floods_in(service.jobs, 1) == [("A", 1, 0)]
+
+  service.finish("B1", 3ms)
+  service.finish("A1", 25ms)
+  expect service.finish("A1", 25ms) fails NotRunning {}
+  expect floods_in(service.jobs, 1) == [("A", 1, 25_000)]
+  expect "{service.jobs.report(flood_size: 1)}".contains("used: 25000,")
+
+  service.cancel("A2")
+  service.submit("A3")
+  expect floods_in(service.jobs, 1) == [("A", 1, 0)]
+}
+
+test "a flood's work stays exact beyond the longest Duration" {
+  var service = Service(room_for_3)
+  service.submit("A0")
+  for n in 0..100 {
+    expect service.drain() == "A{n}"
+    service.submit("A{n + 1}")
+    service.finish("A{n}", (1 << 60) * 1us)
+  }
+
+  expect floods_in(service.jobs, 1) == [("A", 1, i128(1 << 60) * 100)]
 }

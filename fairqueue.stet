@@ -162,6 +162,14 @@ pub port type FairQueue<T: Owned> {
     }
   }
 
+  // Nothing but a finish changes the work of a caller that's still here.
+  claim every pub method except [finish] {
+    every name: Text {
+      @tallies.used_by(name)
+        == if @requests_from(name) > 0 { (old @tallies).used_by(name) } else { 0 }
+    }
+  }
+
   // `furthest` misses no queue that's ahead.
   claim every queue in @queues { queue.account.settled <= max(@level, @furthest) }
 
@@ -320,6 +328,7 @@ pub fn FairQueue.dispatch(edit self) -> Started<T>? {
   if at >= queue.waiting.size { unreachable() }
   Waiting { serial, caller, estimate, request } = queue.remove(at)
   changed = record(edit @holds, caller, :start(chosen, serial))
+  spec starter = caller
 
   // Estimates are left out of the level. If one were too high, a newcomer would be put behind work
   // that's never done, and would stay there when the estimate was corrected.
@@ -329,6 +338,18 @@ pub fn FairQueue.dispatch(edit self) -> Started<T>? {
   @events += 1
   @waiting = Size.of(@waiting - 1) else unreachable()
   @running += 1
+
+  // Without these, it takes a long search to show that no caller's count of requests has changed.
+  prove every name: Text {
+    @queues.sum(each => sent_by(name, each.waiting.items()))
+      == before.waiting_from(name) - Int(name == starter)
+  }
+
+  prove every name: Text {
+    @queues.sum(each => run_by(name, each.account.running))
+      == before.running_from(name) + Int(name == starter)
+  }
+
   update_turns(edit @queues, edit @turns, @holds, @level, chosen, changed)
   Started { ticket: Ticket { queue: chosen, serial }, request }
 }
@@ -346,6 +367,17 @@ pub fn FairQueue.finish(edit self, ticket: Ticket, used: Work) fails NotRunning 
       @queues[number].account.used
         == before.queues[number].account.used
           + if number == ticket.queue { used.micros() } else { 0 }
+    }
+  }
+
+  // The work counts for nobody but the request's caller, and only while that has others here.
+  claim if succeeds {
+    any run in before.runs(ticket.queue) {
+      run.serial == ticket.serial and every name: Text {
+        added = if name == run.caller { used.micros() } else { 0 }
+        @tallies.used_by(name)
+          == if @requests_from(name) > 0 { before.tallies.used_by(name) + added } else { 0 }
+      }
     }
   }
 
@@ -444,6 +476,7 @@ pub fn FairQueue.report(self, flood_size: Count, others: [Text] = []) -> Report 
 
   claim every flood in result.floods { flood.running == @running_from(flood.name) }
   claim every flood in result.floods { flood.refused == @tallies.refusals_of(flood.name) }
+  claim every flood in result.floods { flood.used == @tallies.used_by(flood.name) }
   claim every name: Text {
     result.floods.any(flood => flood.name == name) == (@waiting_from(name) >= flood_size)
   }
@@ -486,6 +519,7 @@ pub fn FairQueue.report(self, flood_size: Count, others: [Text] = []) -> Report 
       and caller.waiting == @waiting_from(caller.name)
       and caller.running == @running_from(caller.name)
       and caller.refused == @tallies.refusals_of(caller.name)
+      and (caller.waiting < flood_size or caller.used == @tallies.used_by(caller.name))
       and caller.hand == @hand_of(caller.name)
   }
 

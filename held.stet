@@ -85,6 +85,10 @@ spec fn has_same_requests<T: Owned>(now: [Queue<T>], was: [Queue<T>]) -> Bool {
       now.sum(queue => run_by(name, queue.account.running))
         == was.sum(queue => run_by(name, queue.account.running))
     }
+    and every name: Text {
+      now.sum(queue => sent_by(name, queue.waiting.items()))
+        == was.sum(queue => sent_by(name, queue.waiting.items()))
+    }
 }
 
 proof fn holds_agree<T: Owned>(jobs: FairQueue<T>) {

@@ -1,5 +1,4 @@
-// Counts each caller's refusals and work, for as long as it has a request that's waiting or
-// running.
+// Counts each caller's refusals and work, while it has a request that's waiting or running.
 //
 // Those requests are counted too, so that a refusal never has to search the queues for its caller.
 import ./fairqueue { Micros, Work, unreachable }
@@ -36,6 +35,8 @@ pub fn Tallies.add_refusal(edit self, caller: Str) {
     @refusals_of(name) == before.refusals_of(name) + Int(name == caller and @requests_of(name) > 0)
   }
 
+  claim every name: Text { @used_by(name) == before.used_by(name) }
+
   if edit @by_caller.get(caller) is some(tally) { tally.refused += 1 }
 }
 
@@ -47,6 +48,7 @@ pub fn Tallies.add_request(edit self, caller: Str) {
   }
 
   claim every name: Text { @refusals_of(name) == before.refusals_of(name) }
+  claim every name: Text { @used_by(name) == before.used_by(name) }
 
   @by_caller.get_or_insert(caller, Tally {}).requests += 1
 }
@@ -62,6 +64,11 @@ pub fn Tallies.end_request(edit self, caller: Str, used: Work) {
 
   claim every name: Text {
     @refusals_of(name) == if @requests_of(name) > 0 { before.refusals_of(name) } else { 0 }
+  }
+
+  claim every name: Text {
+    added = if name == caller { used.micros() } else { 0 }
+    @used_by(name) == if @requests_of(name) > 0 { before.used_by(name) + added } else { 0 }
   }
 
   edit tally = @by_caller.get(caller) else unreachable()

@@ -39,7 +39,7 @@ fn main() {
 | `dispatch()` | Returns the next request and its ticket, and charges its queue the estimate. It returns none if nothing is waiting, every waiting request is held, or `concurrency` requests are running. |
 | `finish(ticket, used)` | Replaces the estimate with the work that was used, and lets another request run. It fails with `NotRunning` for a ticket that hasn't started or has already finished. |
 | `cancel(ticket)` | Takes back a request that's still waiting, or returns none. |
-| `report(flood_size, others)` | Lists the floods, which are the callers with at least `flood_size` requests waiting, and their neighbors. For each flood, it says how many are waiting and running. For each neighbor, it says which queues are shared and whether that's all of its hand. It also [counts refusals](#counting-refusals). It covers callers with a request waiting or running, and any that you name in `others`. To print it whole, write `"{report}"`. |
+| `report(flood_size, others)` | Lists the floods, which are the callers with at least `flood_size` requests waiting, and their neighbors. For each flood, it says how many are waiting and running, and the [work that it has used](#the-work-that-a-flood-has-used). For each neighbor, it says which queues are shared and whether that's all of its hand. It also [counts refusals](#counting-refusals). It covers callers with a request waiting or running, and any that you name in `others`. To print it whole, write `"{report}"`. |
 | `hand_of(caller)`, `usage(queue)`, `waiting_count()`, `running_count()` | Show a caller's queues, a queue's length and charges in microseconds, and the totals. |
 
 - Finish every request that starts, even if its work fails. Until then it counts toward `concurrency`. Nothing is ever interrupted, so give long work a deadline.
@@ -50,7 +50,7 @@ fn main() {
 - An estimate is corrected when its request finishes, but should be of about the right size. One that's far too high holds its queue back until then, and everyone else waits while the queue makes up those turns. Ones that are far too low, such as zero, make a flood's backlog look light, so a busy neighbor may join it.
 - A negative estimate or duration panics, so measure with a monotonic clock. So does giving `usage` a number that isn't from 0 to `queues - 1`.
 
-It holds at most `queues * queue_length + concurrency` requests, each with its caller's name. For each of those callers it keeps two counts and another copy of the name, and it keeps nothing about any other caller. With the default limits, a request takes about 0.3 µs from `submit` to `finish` ([bench/main.stet](bench/main.stet)). That grows with the square of `hand_size` and the logarithm of `queues`, and a `cancel` may move half a queue. A `finish` takes about 4 ns more for each request that's running in the same queue.
+It holds at most `queues * queue_length + concurrency` requests, each with its caller's name. For each of those callers it keeps three numbers and another copy of the name, and it keeps nothing about any other caller. With the default limits, a request takes about 0.3 µs from `submit` to `finish` ([bench/main.stet](bench/main.stet)). That grows with the square of `hand_size` and the logarithm of `queues`, and a `cancel` may move half a queue. A `finish` takes about 4 ns more for each request that's running in the same queue.
 
 ## Counting refusals
 A large batch and a runaway client can have just as many requests waiting. Their refusals tell them apart.
@@ -66,6 +66,9 @@ A refusal counts once, for the caller that was refused and not for whoever fille
 
 With the default hand, a refusal takes about 35 ns, however long the queues are. Keeping track of who has a request here takes up to 40 ns of an accepted request's time, or about 0.5 µs with a million callers waiting at once.
 
+## The work that a flood has used
+`flood.used` is the microseconds that were reported for that caller's own finished requests, since it last had nothing waiting or running. Estimates don't count, so a request adds nothing until it finishes. Look at it before you block anyone, since a long backlog may only mean that a caller is [stalled](#a-limit-of-1-can-stall-a-neighbor).
+
 ## Keeping places free of a flood
 Hands protect a caller's room and its turn, but a flood of slow requests can still take every running place. `Limits { concurrency: 8, caller_concurrency: 4 }` lets no caller run more than 4 at once, counted over its whole hand.
 
@@ -75,6 +78,14 @@ A waiting request is *held* if its caller is at that limit, or is one short of i
 - **Several floods can still fill the places between them.** With 8 places and a limit of 4, two are enough. So is one flood that can use two names.
 - **Time.** With the default limits, it adds about 0.25 µs to a request from `submit` to `finish`, divided among the three calls, and about as much to one that's canceled. For a flood that grows with `hand_size`, to about 3 µs at 64, but not with its backlog. A `dispatch` also takes 2 to 10 ns for each held request that it passes, so passing 100,000 takes up to a millisecond, and a `cancel` searches its caller's older requests in that queue. Without the limit, there's none of this cost.
 - **Space.** It adds a number for each queue, and a record for each caller with something waiting or running, which has another copy of its name.
+
+### A limit of 1 can stall a neighbor
+**With `caller_concurrency: 1`, someone else's slow request can stop all of a caller's requests, even if the two share only one queue.** That queue gets no turn until the other busy queues have each done as much work. A caller's requests start in order, so once its oldest is in that queue, the rest wait too. On a busy service, one request of 10 seconds has stopped a neighbor for 57. Meanwhile the neighbor's hand fills up and it's refused, so a report may list it as the first flood.
+
+- **To recognize it,** compare two reports. A stalled caller has nothing `running`, and its `used` is small and stays the same, while other floods' goes up. The caller with the slow request may not be listed at all.
+- **Don't block it** on that evidence. The stall ends by itself, once the other queues catch up or run out of work.
+- **To end it sooner,** `cancel` the caller's oldest waiting request, and dispatch. Its next ones then start, up to any that's in the same queue.
+- **To avoid it,** use a limit of 2 or more if requests needn't start in order. Then only the requests in the shared queue wait. If they must, give long work a deadline or split it up, since the stall grows with the slow request's duration.
 
 ## Releasing your program
 `stet release` works whichever calls you make, with or without `caller_concurrency`, and whether one task owns the queue or several share it. You don't need to grant the package any access, or write any proofs. These times are for four cores and an empty cache:
@@ -89,6 +100,7 @@ A queue's *position* is its charge plus any turns that it has skipped, and the *
 - **Hands.** A hand has `hand_size` different queues, and a caller's hand never changes. It's dealt from the secret that you gave, the limits and the name, and from nothing else. That the hash makes use of every byte, and spreads hands evenly, is only tested. That it can't be predicted rests on SipHash.
 - **Refusals.** A request is refused exactly when every queue in its hand is full, and a refusal changes nothing but the counts of refusals. Otherwise it joins the lightest queue in its hand that has room, going by the estimates. Even if those are wrong, it never joins a backlog while its hand has an empty queue whose position is no higher. However much a flood sends, it can't get a caller refused that has room in a queue outside the flood's hand.
 - **Counts of refusals.** The total starts at 0, and each refusal adds one to it. A refusal also adds one to its caller's count if that caller has something waiting or running, and never to another's. Nothing else changes them, except that a count returns to 0 when its caller's last request ends. The counts have no effect on what's accepted or what starts, though where there's a tie, that's only tested.
+- **A caller's work.** Finishing a request adds exactly the reported work to its own caller's, once, and nothing to another's. Nothing else changes that, except that it returns to 0 when the caller's last request ends.
 - **Charges.** A queue's charge is always the work reported for its finished requests, plus the estimates of those that are running. Finishing a request adds exactly the reported work to its own queue, once, and nothing to any other.
 - **Limits.** No more than `concurrency` requests run, no caller runs more than `caller_concurrency`, and no more than `queue_length` wait in a queue. `dispatch` returns none exactly when `concurrency` are running or nothing is waiting that isn't held.
 - **Held requests.** A held request never starts. A caller's oldest waiting request is held only while that caller has something running, and once that request is released, it's never held again ([held.stet](held.stet), [holds.stet](holds.stet)).
@@ -96,7 +108,7 @@ A queue's *position* is its charge plus any turns that it has skipped, and the *
 - **Turns.** Of the queues with a request that isn't held, the one with the lowest position starts its oldest such request. A queue skips turns only as NOTES.md says, and an estimate counts in its position only until that request finishes. The level never goes back, and never rises past a queue with a request that isn't held. Once nothing is waiting or running, no queue is ahead of the level.
 - **No starving.** For as long as a queue has a request that isn't held, no other queue finishes more than four rounds of work beyond what that one finishes, whatever calls are made ([shares.stet](shares.stet)). A round is `concurrency` times the longest estimate or duration that has ever been given, and each request counts for at least a microsecond. So one very long request loosens this bound for good. It limits work and not time, so it's for you to keep dispatching and finishing.
 - **Space.** No more than `queues * queue_length + concurrency` requests are kept, and nothing is kept of a caller with nothing waiting or running. This limits requests and callers, and not bytes. A name can be of any length, and with `caller_concurrency`, a caller that has one request left in a queue can still take up memory for the backlog that it had there.
-- **Reports.** The floods are exactly the callers with at least `flood_size` requests waiting. The neighbors are exactly the other callers that share a queue with a flood, among those that have a request waiting or running or are named in `others`. Each is listed once, in the order that NOTES.md gives. Its queues, its counts and whether it's trapped are right, with refusals counted as above.
+- **Reports.** The floods are exactly the callers with at least `flood_size` requests waiting. The neighbors are exactly the other callers that share a queue with a flood, among those that have a request waiting or running or are named in `others`. Each is listed once, in the order that NOTES.md gives. Its queues, its counts and whether it's trapped are right, with refusals and a flood's work counted as above.
 - **Indexes.** No order of calls makes an index go out of range.
 
 The proofs are checked for the request types that this project uses, such as Int, and your release checks the one about indexes for yours. These are only tested:

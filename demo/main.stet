@@ -101,7 +101,7 @@ fn print_report(report: Report) {
   for flood in report.floods {
     Console.print(
       "{flood.name} is flooding queues {flood.hand}, "
-        + "with {flood.waiting} waiting and {flood.running} running"
+        + "with {flood.waiting} waiting, {flood.running} running and {flood.used / 1000} ms used"
     )
   }
 

@@ -29,7 +29,7 @@ fn main() {
 }
 ```
 
-[demo/main.stet](demo/main.stet) is a service whose tasks share one FairQueue through a port, and is the one to copy for a server. It puts the same flood through a single queue and then through hands, and then shows `caller_concurrency` against a slow flood. Build it with `stet build demo/main.stet -o tmp/demo`.
+[demo/main.stet](demo/main.stet) is a service whose tasks share one FairQueue through a port. For a server, copy the part that's marked as the service's side. The demo puts the same flood through a single queue and then through hands, and then shows `caller_concurrency` against a slow flood. Build it with `stet build demo/main.stet -o tmp/demo`.
 
 ## Calls
 | Call | What it does |

@@ -1,43 +1,39 @@
 // A service with twenty ordinary callers and one that floods it. It runs for a second with a single
 // queue, and then for a second with the same room split into hands. Then it meets a flood of slow
 // requests, first with no limit on how many of them may run at once, and then with one.
-import fairqueue { FairQueue, Limits, Report, Started }
+import fairqueue { FairQueue, Limits, Report, Started, Work }
 import tasks
 
 data Job { caller: Text, cost: Duration, sent: MonotonicTime }
+
+// The service's side begins here. It takes jobs in, and runs them as their turns come.
 
 shared port Jobs = FairQueue<Job>
 
 // This is woken whenever a job may have become able to start.
 const changed = tasks.Notify.new()
 
-// The service's side: take requests in, and run them as their turns come.
-
-fn send(caller: Str, cost: Duration) {
-  job = Job { caller, cost, sent: Clock.monotonic() }
-  _ = Jobs.submit(caller, job, estimate: 5ms) catch _ { return Scores.add_refused(caller) }
+// Fails with `Full` if the caller's hand has no room.
+fn send(caller: Str, take job: Job, estimate: Work) {
+  _ = Jobs.submit(caller, job, estimate)
   changed.wake_all()
 }
 
-fn serve() {
-  tasks.workers(() => changed.wait_for_item(() => Jobs.dispatch()), run)
+// Calls `work` on each job, until it's canceled.
+fn serve(work: concurrent fn(Job)) {
+  tasks.workers(() => changed.wait_for_item(() => Jobs.dispatch()), started => run(started, work))
 }
 
-fn run(take started: Started<Job>) {
+fn run(started: Started<Job>, work: concurrent fn(Job)) {
   began = Clock.monotonic()
 
   // A job that panics still has to be finished, or it would keep its place forever.
-  tasks.isolated(() => work_on(started.request)) catch stop { Log.line("a job failed: {stop}") }
+  tasks.isolated(() => work(started.request)) catch stop { Log.line("a job failed: {stop}") }
   Jobs.finish(started.ticket, used: Clock.monotonic() - began) catch e { panic("{e}") }
   changed.wake_all()
 }
 
-fn work_on(job: Job) {
-  Scores.add_started(job.caller, Clock.monotonic() - job.sent)
-  _ = tasks.sleep(job.cost)
-}
-
-// The rest makes up the traffic, and keeps the score.
+// The service's side ends here. The rest makes up the traffic, and keeps the score.
 
 const flooder = "crawler"
 
@@ -60,11 +56,21 @@ fn Scoreboard.add_refused(edit self, caller: Str) { @score_of(caller).refused +=
 
 fn Scoreboard.snapshot(self) -> Scoreboard { self }
 
+fn ask(caller: Str, cost: Duration) {
+  job = Job { caller, cost, sent: Clock.monotonic() }
+  send(caller, job, estimate: 5ms) catch _ { Scores.add_refused(caller) }
+}
+
+fn work_on(job: Job) {
+  Scores.add_started(job.caller, Clock.monotonic() - job.sent)
+  _ = tasks.sleep(job.cost)
+}
+
 // For a second, the flood asks for at least ten times the work that the service can do.
 fn make_traffic(customers: [Text], flood_cost: Duration) {
   for tick in 0..200 {
-    for _ in 0..10 { send(flooder, flood_cost) }
-    send(customers[tick % customers.size], 4ms)
+    for _ in 0..10 { ask(flooder, flood_cost) }
+    ask(customers[tick % customers.size], 4ms)
     _ = tasks.sleep(5ms)
   }
 }
@@ -73,10 +79,13 @@ fn trial(limits: Limits, secret: [u8], flood_cost: Duration = 20ms) -> (Scoreboa
   customers = List.filled_by(20, n => "customer {n + 1}")
   with Jobs = FairQueue<Job>.new(limits, secret), Scores = Scoreboard {} {
     // The report is taken while the service is still running.
-    report = tasks.cancel_when(() => {
-      make_traffic(customers, flood_cost)
-      Jobs.report(flood_size: 20, others: customers)
-    }, serve)
+    report = tasks.cancel_when(
+      () => {
+        make_traffic(customers, flood_cost)
+        Jobs.report(flood_size: 20, others: customers)
+      },
+      () => serve(work_on),
+    )
 
     (Scores.snapshot(), report)
   }

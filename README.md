@@ -29,7 +29,20 @@ fn main() {
 }
 ```
 
-[demo/main.stet](demo/main.stet) is a service whose tasks share one FairQueue through a port. For a server, copy the part that's marked as the service's side. The demo puts the same flood through a single queue and then through hands, and then shows `caller_concurrency` against a slow flood. Build it with `stet build demo/main.stet -o tmp/demo`.
+[demo/main.stet](demo/main.stet) is a service whose tasks share one FairQueue through a port. It puts the same flood through a single queue and then through hands, and then shows `caller_concurrency` against a slow flood. Build it with `stet build demo/main.stet -o tmp/demo`.
+
+## In a server
+Copy the lines of [demo/main.stet](demo/main.stet) from "The service's side begins" to "The service's side ends". They work unchanged on one core or several. They need a type `Job` of your own, `import tasks` and `import local/fairqueue { FairQueue, Limits, Started, Work }`. Call `send` for each request, from any core, and keep `serve` running on at least one, as from `router.background`.
+
+**Make the one fair queue in `main`, around `cores.each`** or whatever else starts your server:
+
+```
+with Jobs = FairQueue<Job>.new(Limits { concurrency: 4 }, Random.bytes(16)) {
+  cores.each(4, core => …)
+}
+```
+
+Inside `cores.each`, that line would give each core a queue and limits of its own, and a request would never run if its core had no `serve`.
 
 ## Calls
 | Call | What it does |
@@ -119,6 +132,6 @@ The proofs are checked for the request types that this project uses, such as Int
 - That an importing program can be released, and can print a report. The scripts in test/ release the example above, the demo, and a program that says `must only panic explicitly` and makes every call, on its own queue and through each kind of port ([test/import.sh](test/import.sh)).
 - That a FairQueue holds the same number of bytes after 16,000 callers as after 160.
 - That names picked to trap a caller under one secret don't trap it under another.
-- Use by several tasks at once.
+- Use by several tasks at once, and by several cores through the demo's service ([test/cores.sh](test/cores.sh)).
 
 The limits, the signs of durations, the queue number given to `usage` and the overflow of counters and 128-bit totals are checked at run time.

@@ -84,7 +84,7 @@ type Queue<T: Owned> {
   claim @waiting_work == @waiting.items().sum(entry => max(entry.estimate.micros(), 1))
 
 // One task can own this, or several can share it through a port, as in
-// `shared port Jobs = FairQueue<Job>`. No method waits or reads a clock.
+// `locked port Jobs = FairQueue<Job>`, or `shared` on one core. No method waits or reads a clock.
 pub port type FairQueue<T: Owned> {
   pub readonly limits: Limits,
   key: hand.HashKey,

@@ -8,7 +8,8 @@ data Job { caller: Text, cost: Duration, sent: MonotonicTime }
 
 // The service's side begins here. It takes jobs in, and runs them as their turns come.
 
-shared port Jobs = FairQueue<Job>
+// Provide this once, in `main` and around any `cores.each`, so that all cores have the same queue.
+locked port Jobs = FairQueue<Job>
 
 // This is woken whenever a job may have become able to start.
 const changed = tasks.Notify.new()
@@ -29,7 +30,8 @@ fn run(started: Started<Job>, work: concurrent fn(Job)) {
 
   // A job that panics still has to be finished, or it would keep its place forever.
   tasks.isolated(() => work(started.request)) catch stop { Log.line("a job failed: {stop}") }
-  Jobs.finish(started.ticket, used: Clock.monotonic() - began) catch e { panic("{e}") }
+  used = Work.of(Clock.monotonic() - began) else panic("a monotonic clock never goes back")
+  Jobs.finish(started.ticket, used) catch e { panic("{e}") }
   changed.wake_all()
 }
 

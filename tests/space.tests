@@ -79,3 +79,29 @@ test "the measure sees a caller's name while its request is held" {
   _ = jobs.submit("x".repeat(10_000), 0, 1ms)
   expect bytes_held(jobs) >= empty + 10_000
 }
+
+// Each caller in turn fills the room that's left, and cancels all but its last request.
+fn bytes_after_backlogs(queue_length: Int) -> Int {
+  one_queue = Limits {
+    concurrency: 8,
+    queues: 1,
+    hand_size: 1,
+    queue_length,
+    caller_concurrency: 1,
+  }
+
+  var jobs = FairQueue<Int>.new(one_queue, "secret")
+  for caller in 0..queue_length {
+    name = "caller {caller}"
+    tickets = List.filled_by(queue_length - caller, n => jobs.submit(name, n, 10ms))
+    for ticket in tickets[..tickets.size - 1] { _ = jobs.cancel(ticket) }
+  }
+
+  expect jobs.waiting_count() == queue_length
+  bytes_held(jobs)
+}
+
+test "a queue that's twice as long takes less than three times the memory" {
+  set_time_limit(120s)
+  expect bytes_after_backlogs(2000) < 3 * bytes_after_backlogs(1000)
+}

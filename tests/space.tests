@@ -1,5 +1,5 @@
 // Checks that callers leave nothing behind, whatever becomes of their requests.
-import fairqueue { FairQueue, Limits }
+import fairqueue { FairQueue, Limits, Ticket }
 import sim
 
 const limits = Limits { concurrency: 2, queues: 4, hand_size: 2, queue_length: 2 }
@@ -104,4 +104,57 @@ fn bytes_after_backlogs(queue_length: Int) -> Int {
 test "a queue that's twice as long takes less than three times the memory" {
   set_time_limit(120s)
   expect bytes_after_backlogs(2000) < 3 * bytes_after_backlogs(1000)
+}
+
+type Ending = cancel_oldest | cancel_newest | cancel_scattered | run
+type Backlog = Int where 1 <= it <= 300
+type Few = Int where 1 <= it <= 4
+
+// Fills up to `backlog` of the room that's left, and then ends all but `kept` of those requests.
+fn swell(edit jobs: FairQueue<Int>, caller: Str, backlog: Int, kept: Int, ending: Ending) {
+  var tickets = List<Ticket>()
+  for n in 0..backlog {
+    tickets.push(jobs.submit(caller, n, 1ms) catch _ { break })
+  }
+
+  while tickets.size > kept {
+    ticket = tickets.remove(match ending {
+      :cancel_oldest | :run => 0
+      :cancel_newest => tickets.size - 1
+      :cancel_scattered => 7919 % tickets.size
+    })
+
+    if ending is :run and jobs.dispatch() is some(started) {
+      jobs.finish(started.ticket, 1ms)
+    } else {
+      _ = jobs.cancel(ticket)
+    }
+  }
+}
+
+// A backlog can be deep, in one queue, or wide, with a request in each of many.
+test "callers take memory for the requests that they have now, whatever backlogs they had" (
+  hand: u8,
+  has_limit: Bool,
+  swells: List<(Few, Backlog, Few, Ending)>,
+) {
+  queues = [1, 3, 60][Int(hand) % 3]
+  var jobs = FairQueue<Int>.new(
+    Limits {
+      concurrency: 2,
+      queues,
+      hand_size: queues,
+      queue_length: 300 / queues,
+      caller_concurrency: if has_limit { 1 } else { none },
+    },
+    "secret",
+  )
+
+  // The queues keep their own room, which the limits fix, so they're all filled once beforehand.
+  swell(edit jobs, "first", 300, kept: 0, ending: :cancel_newest)
+  empty = bytes_held(jobs)
+  for (caller, backlog, kept, ending) in swells.first_items(6) {
+    swell(edit jobs, "caller {caller}", backlog, kept, ending)
+    expect bytes_held(jobs) - empty <= 1500 * jobs.waiting_count()
+  }
 }

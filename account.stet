@@ -5,6 +5,7 @@
 // by then the queue may have skipped again. So each running request keeps the place that its work
 // counts from, and no estimate goes into anything that outlasts its request.
 import ./fairqueue { Micros, Work, plus }
+import ./peak { Peak }
 
 pub data Running { serial: Int, caller: Text, estimate: Work }
 
@@ -15,6 +16,7 @@ pub type Account {
   pub readonly used: Micros = 0,
   pub readonly settled: Micros = 0,   // The position if the running requests turn out to be free.
   pub readonly position: Micros = 0,  // The position if their estimates turn out to be right.
+  peak: Peak = Peak.new(),
 } where bases.size == running.size
   claim @running_work == @running.sum(run => run.estimate.micros())
   claim @settled >= 0 and every base in @bases { 0 <= base <= @settled }
@@ -33,6 +35,7 @@ pub type Account {
       used: @used,
       settled: @settled,
       position: @position,
+      peak: @peak,
     })
   }
 
@@ -79,7 +82,7 @@ pub fn Account.finish(edit self, at: Size, used: Work) {
   @position = max(@settled, reached)
 
   // Otherwise every queue that was ever flooded would keep room for `concurrency` requests.
-  if @running.is_empty() {
+  if @peak.should_shrink_to(@running.size) or @running.is_empty() {
     @running.shrink_to_fit()
     @bases.shrink_to_fit()
   }

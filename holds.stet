@@ -3,13 +3,17 @@
 // Whether a request is held follows from its caller's record, so nothing has to be marked on the
 // requests themselves, and holding or releasing a large backlog takes no longer than a small one.
 import ./fairqueue { Count, unreachable }
+import ./peak { Peak }
 
 // What happened to a request. The numbers are its queue and its serial.
 pub type Event = submit(Size, Int) | start(Size, Int) | cancel(Size, Int) | finish
 
-// One caller's requests. A lane has the serials of those that wait in one queue, oldest first.
-type Sender { running: Size = 0, lanes: Map<Size, Deque<Int>> = Map() }
-  claim every _, lane in @lanes { lane.size > 0 and is_rising(lane.items()) }
+// The serials of one caller's requests that wait in one queue, oldest first.
+type Lane { serials: Deque<Int> = Deque(), peak: Peak = Peak.new() }
+
+// One caller's requests.
+type Sender { running: Size = 0, lanes: Map<Size, Lane> = Map(), peak: Peak = Peak.new() }
+  claim every _, lane in @lanes { lane.serials.size > 0 and is_rising(lane.serials.items()) }
 
 // A queue is open if it has a request that isn't held.
 pub type Holds {
@@ -128,7 +132,7 @@ fn recount(edit openers: List<Size>, were_open: [Size], are_open: [Size]) {
 fn Sender.is_held(self, serial: Int, limit: Count) -> Bool {
   claim result == @holds_back(serial, limit)
 
-  @running >= limit or (@running == limit - 1 and @lanes.any((_, lane) => oldest_in(lane) < serial))
+  @running >= limit or (@running == limit - 1 and @lanes.any((_, lane) => lane.oldest() < serial))
 }
 
 // If the first request of a lane is held, so are the rest.
@@ -142,7 +146,7 @@ fn Sender.open_queues(self, limit: Count) -> List<Size> {
       open.has(each) == (@opens(each, limit) and not _rest.has(each))
     }
 
-    if not @is_held(oldest_in(lane), limit) { open.push(queue) }
+    if not @is_held(lane.oldest(), limit) { open.push(queue) }
   }
 
   open
@@ -154,7 +158,7 @@ fn Sender.record(edit self, event: Event, limit: Count) {
   proved require @allows(event, limit)
   spec before = old self
 
-  claim identical(self, Sender { ..before, running: @running, lanes: @lanes })
+  claim identical(self, Sender { ..before, running: @running, lanes: @lanes, peak: @peak })
   claim @running == before.running + event.starts()
   claim every queue: Size {
     every serial: Int {
@@ -178,7 +182,7 @@ fn Sender.record(edit self, event: Event, limit: Count) {
   }
 
   match event {
-    :submit(queue, serial) => @lanes.get_or_insert(queue, Deque()).push_back(serial)
+    :submit(queue, serial) => @lanes.get_or_insert(queue, Lane {}).serials.push_back(serial)
     :start(queue, serial) => {
       @remove(queue, serial)
       @running += 1
@@ -191,7 +195,7 @@ fn Sender.record(edit self, event: Event, limit: Count) {
 fn Sender.remove(edit self, queue: Size, serial: Int) {
   proved require @is_waiting(queue, serial)
   spec before = old self
-  claim identical(self, Sender { ..before, lanes: @lanes })
+  claim identical(self, Sender { ..before, lanes: @lanes, peak: @peak })
   claim every other: Size {
     every each: Int {
       @is_waiting(other, each)
@@ -200,25 +204,30 @@ fn Sender.remove(edit self, queue: Size, serial: Int) {
   }
 
   edit lane = @lanes.get(queue) else unreachable()
-  lane.remove(place_in(lane, serial))
-  if lane.is_empty() { @lanes.swap_remove(queue) }
+  lane.serials.remove(lane.place_of(serial))
+  if lane.serials.is_empty() {
+    @lanes.swap_remove(queue)
+    if @peak.should_shrink_to(@lanes.size) { @lanes.shrink_to_fit() }
+  } else if lane.peak.should_shrink_to(lane.serials.size) {
+    lane.serials.shrink_to_fit()
+  }
 }
 
-fn place_in(lane: Deque<Int>, serial: Int) -> Size {
-  proved require lane.items().has(serial)
-  claim result < lane.size and lane[result] == serial
+fn Lane.place_of(self, serial: Int) -> Size {
+  proved require @serials.items().has(serial)
+  claim result < @serials.size and @serials[result] == serial
 
-  for at, each in lane {
+  for at, each in @serials {
     if each == serial { return at }
   }
 
   unreachable()
 }
 
-fn oldest_in(lane: Deque<Int>) -> Int {
-  proved require lane.size > 0
+fn Lane.oldest(self) -> Int {
+  proved require @serials.size > 0
 
-  lane.first() else unreachable()
+  @serials.first() else unreachable()
 }
 
 // The claims are written in terms of these definitions, which are never compiled.
@@ -269,7 +278,7 @@ spec fn Sender.allows(self, event: Event, limit: Count) -> Bool {
 }
 
 spec fn Sender.is_waiting(self, queue: Size, serial: Int) -> Bool {
-  @lanes.get(queue) is some(lane) and lane.items().has(serial)
+  @lanes.get(queue) is some(lane) and lane.serials.items().has(serial)
 }
 
 spec fn Sender.holds_back(self, serial: Int, limit: Count) -> Bool {
@@ -352,6 +361,6 @@ pub proof fn knows_means(holds: Holds, caller: Str) {
 
   if holds.senders.get(caller) is some(sender) and sender.lanes.size > 0 {
     queue = sender.lanes.keys()[0]
-    prove holds.is_waiting(caller, queue, sender.lanes[queue][0])
+    prove holds.is_waiting(caller, queue, sender.lanes[queue].serials[0])
   }
 }

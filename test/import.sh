@@ -3,8 +3,8 @@
 # queue that it owns and through each kind of port. An importer's release checks the package's
 # generic code again, for its own type of request and by stricter rules, and has to prove any
 # `require` of a call that a port has. So only this shows that it passes.
-# The program also prints each kind of answer, since the package's own tests can print types that
-# an importer can't.
+# The program also prints each kind of answer and encodes a report, since the package's own tests
+# can do so with types that an importer can't.
 set -eu
 . test/support/importer.sh
 
@@ -36,7 +36,8 @@ END
 
 cat >src/main.stet <<END
 must only panic explicitly
-import local/fairqueue { FairQueue, Limits, Ticket }
+import json { Json }
+import local/fairqueue { FairQueue, Limits, Report, Ticket }
 
 // This asks the most of the package: it can't be copied, holds a float and a map, and is recursive.
 unique type Job { name: Text, weights: Map<Text, F64> = Map(), steps: List<Job> = [] }
@@ -75,6 +76,20 @@ fn print_refusals() {
   Console.print("{jobs.report(flood_size: 2, others: ["C"])}")
 }
 
+data Status is Json { report: Report }
+
+fn print_json() {
+  limits = Limits { concurrency: 2, queues: 1, hand_size: 1, queue_length: 3 }
+  var jobs = FairQueue<Job>.new(limits, "secret")
+  for name in "B1 A1 A2 A3".words() {
+    _ = jobs.submit(name.first_bytes(1), Job { name }, 10ms) catch _ {}
+  }
+
+  report = jobs.report(flood_size: 2)
+  Console.print(json.encode(report))
+  Console.print("{json.decode<Status>(json.encode(Status { report })).report == report}")
+}
+
 fn main() {
   no_limit = Limits { concurrency: 4, queues: 1, hand_size: 1, queue_length: 5 }
   for limits in [Limits { ..no_limit, caller_concurrency: 2 }, no_limit] {
@@ -86,6 +101,7 @@ fn main() {
   }
 
   print_refusals()
+  print_json()
 }
 END
 
@@ -125,6 +141,11 @@ cat >refusals <<'END'
 Report { floods: [Caller { name: "A", waiting: 2, running: 0, refused: 3, used: 0, hand: [0] }], neighbors: [Neighbor { name: "B", shared: [0], is_trapped: true, refused: 1 }, Neighbor { name: "C", shared: [0], is_trapped: true, refused: 0 }], refused: 4 }
 END
 
+cat >encoded <<'END'
+{"floods":[{"name":"A","waiting":2,"running":0,"refused":1,"used":0,"hand":[0]}],"neighbors":[{"name":"B","shared":[0],"is_trapped":true,"refused":0}],"refused":1}
+true
+END
+
 # The owned queue and the three ports give the same answers.
 for answers in with_limit no_limit; do cat $answers $answers $answers $answers; done |
-  cat - refusals | diff - printed
+  cat - refusals encoded | diff - printed

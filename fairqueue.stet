@@ -23,6 +23,7 @@ part held, shares
 pub type Report = floods.Report
 pub type Caller = floods.Caller
 pub type Neighbor = floods.Neighbor
+pub type Used = floods.Used
 pub type Count = Size where it >= 1
 
 // How long a request is expected to take, or did take.

@@ -1,24 +1,40 @@
 // Works out which callers are flooding, and who shares their queues.
-import json
+import format
+import json { Json }
 import ./fairqueue { Micros }
 
-pub data Caller {
+// A caller's total of work. It's a type of its own because JSON puts a plain Micros in quotes.
+pub type Used = Micros where it >= 0
+
+pub Used is Json {
+  fn put_to(self, edit out: json.Out, _: format.Levels) { out.put_json(text => text.add("{self}")) }
+
+  fn get_from<I: format.Reader of json.In>(edit input: I, _: format.Levels) -> Used? {
+    digits = try input.digits()
+    input.read_or_unfit(
+      Used.of(i128.parse(digits)) catch _ { none },
+      "must be a count of microseconds",
+    )
+  }
+}
+
+pub data Caller is Json {
   name: Text,
   waiting: Size,
   running: Size = 0,
   refused: Size = 0,  // Its refusals since it last had nothing waiting or running.
-  used: Micros = 0,   // The work that its finished requests have used since then.
+  used: Used = 0,     // The work that its finished requests have used since then.
   hand: List<Size>,
 }
 
-pub data Neighbor {
+pub data Neighbor is Json {
   name: Text,
   shared: List<Size>,  // The queues of its hand that are also in some flood's.
   is_trapped: Bool,    // Whether that's all of them, so that it has no way around the floods.
   refused: Size = 0,   // Its refusals since it last had nothing waiting or running.
 }
 
-pub data Report {
+pub data Report is Json {
   floods: List<Caller>,       // The one with the most waiting is first.
   neighbors: List<Neighbor>,  // The one that shares the most is first. No flood is listed here.
   refused: Size = 0,          // Every refusal so far, whether or not its caller is listed.

@@ -1,9 +1,9 @@
 // Counts each caller's refusals and work, while it has a request that's waiting or running.
 //
 // Those requests are counted too, so that a refusal never has to search the queues for its caller.
-import ./fairqueue { Micros, Work, unreachable }
+import ./fairqueue { Used, Work, unreachable }
 
-type Tally { requests: Size = 0, refused: Size = 0, used: Micros = 0 }
+type Tally { requests: Size = 0, refused: Size = 0, used: Used = 0 }
 
 pub type Tallies { by_caller: Map<Text, Tally> }
   claim every _, tally in @by_caller { tally.requests > 0 }
@@ -17,7 +17,7 @@ pub fn Tallies.new() -> Tallies { Tallies { by_caller: Map() } }
 
 pub fn Tallies.refusals_of(self, caller: Str) -> Size { @by_caller.get(caller)?.refused else 0 }
 
-pub fn Tallies.used_by(self, caller: Str) -> Micros { @by_caller.get(caller)?.used else 0 }
+pub fn Tallies.used_by(self, caller: Str) -> Used { @by_caller.get(caller)?.used else 0 }
 
 // Leaves out the callers with no refusals, which makes it quicker to look up a great many.
 pub fn Tallies.only_refused(self) -> Tallies {

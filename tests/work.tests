@@ -1,11 +1,11 @@
 // Examples of the work that a report shows for each flood. "A1" is caller A's first request.
-import fairqueue { FairQueue, Limits, Micros, NotRunning, Ticket }
+import fairqueue { FairQueue, Limits, NotRunning, Ticket, Used }
 import ./service { Service }
 
 const room_for_3 = Limits { concurrency: 2, queues: 1, hand_size: 1, queue_length: 3 }
 
 // Lists each flood's name, how many it has waiting and the work that it has used.
-fn floods_in(jobs: FairQueue<Text>, flood_size: Int) -> List<(Text, Size, Micros)> {
+fn floods_in(jobs: FairQueue<Text>, flood_size: Int) -> List<(Text, Size, Used)> {
   jobs.report(flood_size).floods.map(flood => (flood.name, flood.waiting, flood.used))
 }
 

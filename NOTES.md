@@ -36,4 +36,4 @@ None.
 - A caller's count is of its refusals since it last had nothing waiting or running. A refusal at such a time counts only in the total, even if a later request is accepted. Nothing else resets a count.
 - A refusal counts once, whatever the size of the hand. A request that's held or canceled isn't a refusal.
 - A flood's work is the microseconds reported for its own finished requests, since it last had nothing waiting or running. Estimates don't count, and it has no effect on who is listed or in what order.
-- Callers' names are compared byte for byte. A printed report quotes them as JSON does.
+- Callers' names are compared byte for byte. A printed report quotes them as JSON does, and also escapes U+007F to U+009F, U+2028 to U+202E and U+2066 to U+2069, in the form `\u009b`.

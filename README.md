@@ -52,7 +52,7 @@ Inside `cores.each`, that line would give each core a queue and limits of its ow
 | `dispatch()` | Returns the next request and its ticket, and charges its queue the estimate. It returns none if nothing is waiting, every waiting request is held, or `concurrency` requests are running. |
 | `finish(ticket, used)` | Replaces the estimate with the work that was used, and lets another request run. It fails with `NotRunning` for a ticket that hasn't started or has already finished. |
 | `cancel(ticket)` | Takes back a request that's still waiting, or returns none. |
-| `report(flood_size, others)` | Lists the floods, which are the callers with at least `flood_size` requests waiting, and their neighbors. For each flood, it says how many are waiting and running, and the [work that it has used](#the-work-that-a-flood-has-used). For each neighbor, it says which queues are shared and whether that's all of its hand. It also [counts refusals](#counting-refusals). It covers callers with a request waiting or running, and any that you name in `others`. To print it whole, write `"{report}"`. |
+| `report(flood_size, others)` | Lists the floods, which are the callers with at least `flood_size` requests waiting, and their neighbors. For each flood, it says how many are waiting and running, and the [work that it has used](#the-work-that-a-flood-has-used). For each neighbor, it says which queues are shared and whether that's all of its hand. It also [counts refusals](#counting-refusals). It covers callers with a request waiting or running, and any that you name in `others`. You can [print it or encode it](#passing-a-report-on). |
 | `hand_of(caller)`, `usage(queue)`, `waiting_count()`, `running_count()` | Show a caller's queues, a queue's length and charges in microseconds, and the totals. |
 
 - Finish every request that starts, even if its work fails. Until then it counts toward `concurrency`. Nothing is ever interrupted, so give long work a deadline.
@@ -81,6 +81,10 @@ With the default hand, a refusal takes about 35 ns, however long the queues are.
 
 ## The work that a flood has used
 `flood.used` is the microseconds that were reported for that caller's own finished requests, since it last had nothing waiting or running. Estimates don't count, so a request adds nothing until it finishes. Look at it before you block anyone, since a long backlog may only mean that a caller is [stalled](#a-limit-of-1-can-stall-a-neighbor).
+
+## Passing a report on
+- **As text,** write `"{report}"`. It begins with the total of refusals, so a log that cuts the line keeps that. Names are quoted, and their control characters, line separators and overrides of direction are escaped, as in `"x\u009b"`. A flood or a neighbor prints in the same way, but `flood.name` is just what the caller gave, so don't print that by itself if you don't trust it.
+- **As JSON,** write `json.encode(report)`, or put the report in a JSON record of your own. Each field is a member of the same name, and `json.decode<Report>` gives it back exactly. `used` is a plain number, which JavaScript rounds above 2^53, or 285 years. Names have only JSON's own escapes, so use the text for a terminal.
 
 ## Keeping places free of a flood
 Hands protect a caller's room and its turn, but a flood of slow requests can still take every running place. `Limits { concurrency: 8, caller_concurrency: 4 }` lets no caller run more than 4 at once, counted over its whole hand.
@@ -129,7 +133,8 @@ The proofs are checked for the request types that this project uses, such as Int
 - That without it, once wrong estimates have been corrected, turns go exactly as they would have with right ones, if the same requests were started.
 - That under floods that never stop, every held request starts in the end. The steps of that are proved under Held requests, Turns and No starving, but not the whole.
 - How ties are broken, between equally light queues and between equal positions. Every call and every report is compared with a slow model, with and without `caller_concurrency`.
-- That an importing program can be released, and can print a report. The scripts in test/ release the example above, the demo, and a program that says `must only panic explicitly` and makes every call, on its own queue and through each kind of port ([test/import.sh](test/import.sh)).
+- That a printed name is escaped, which is tried for every character, and that a report reads back from its JSON.
+- That an importing program can be released, and can print and encode a report. The scripts in test/ release the example above, the demo, and a program that says `must only panic explicitly` and makes every call, on its own queue and through each kind of port ([test/import.sh](test/import.sh)).
 - That a FairQueue holds the same number of bytes after 16,000 callers as after 160.
 - That names picked to trap a caller under one secret don't trap it under another.
 - Use by several tasks at once, and by several cores through the demo's service ([test/cores.sh](test/cores.sh)).

@@ -45,22 +45,37 @@ pub data Report is Json {
 
 Caller is Shown {
   fn text(self) -> Text {
-    "Caller \{ name: {json.quote(@name)}, waiting: {@waiting}, running: {@running}, "
+    "Caller \{ name: {quote(@name)}, waiting: {@waiting}, running: {@running}, "
       + "refused: {@refused}, used: {@used}, hand: {@hand} }"
   }
 }
 
 Neighbor is Shown {
   fn text(self) -> Text {
-    "Neighbor \{ name: {json.quote(@name)}, shared: {@shared}, is_trapped: {@is_trapped}, "
+    "Neighbor \{ name: {quote(@name)}, shared: {@shared}, is_trapped: {@is_trapped}, "
       + "refused: {@refused} }"
   }
 }
 
+// The total comes first, since a log may cut a long line.
 Report is Shown {
   fn text(self) -> Text {
-    "Report \{ floods: {@floods}, neighbors: {@neighbors}, refused: {@refused} }"
+    "Report \{ refused: {@refused}, floods: {@floods}, neighbors: {@neighbors} }"
   }
+}
+
+// JSON allows some characters that a terminal may act on, so this escapes those as well.
+fn quote(name: Str) -> Text {
+  var quoted = ""
+  for char in json.quote(name).chars {
+    if Int(char) is 0x7f..=0x9f | 0x2028..=0x202e | 0x2066..=0x2069 {
+      quoted.add("\\u{Int(char).hex(4)}")
+    } else {
+      quoted.push_char(char)
+    }
+  }
+
+  quoted
 }
 
 pub fn report(callers: [Caller], flood_size: Int) -> Report {

@@ -123,7 +123,7 @@ the ticket's request isn't running
 1 waiting and 2 running
 Usage { waiting: 1, used: 25000, charged: 45000 }
 A's hand is [0]
-Report { floods: [Caller { name: "A", waiting: 1, running: 1, refused: 0, used: 25000, hand: [0] }], neighbors: [Neighbor { name: "B", shared: [0], is_trapped: true, refused: 1 }], refused: 1 }
+Report { refused: 1, floods: [Caller { name: "A", waiting: 1, running: 1, refused: 0, used: 25000, hand: [0] }], neighbors: [Neighbor { name: "B", shared: [0], is_trapped: true, refused: 1 }] }
 END
 
 cat >no_limit <<'END'
@@ -134,11 +134,11 @@ the ticket's request isn't running
 0 waiting and 3 running
 Usage { waiting: 0, used: 25000, charged: 55000 }
 A's hand is [0]
-Report { floods: [], neighbors: [], refused: 1 }
+Report { refused: 1, floods: [], neighbors: [] }
 END
 
 cat >refusals <<'END'
-Report { floods: [Caller { name: "A", waiting: 2, running: 0, refused: 3, used: 0, hand: [0] }], neighbors: [Neighbor { name: "B", shared: [0], is_trapped: true, refused: 1 }, Neighbor { name: "C", shared: [0], is_trapped: true, refused: 0 }], refused: 4 }
+Report { refused: 4, floods: [Caller { name: "A", waiting: 2, running: 0, refused: 3, used: 0, hand: [0] }], neighbors: [Neighbor { name: "B", shared: [0], is_trapped: true, refused: 1 }, Neighbor { name: "C", shared: [0], is_trapped: true, refused: 0 }] }
 END
 
 cat >encoded <<'END'

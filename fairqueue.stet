@@ -502,14 +502,14 @@ pub fn FairQueue.report(self, flood_size: Count, others: [Text] = []) -> Report 
   }
 
   (waiting, running) = (@count_waiting(others), @count_running())
-  refused = @tallies.only_refused()
+  tallies = @tallies.for_report(flood_size)
   callers = waiting.map((name, count) => {
     Caller {
       name,
       waiting: count,
       running: running.get(name) else 0,
-      refused: refused.refusals_of(name),
-      used: if count >= flood_size { @tallies.used_by(name) } else { 0 },  // Only a flood shows it.
+      refused: tallies.refusals_of(name),
+      used: tallies.used_by(name),
       hand: @hand_of(name),
     }
   })

@@ -19,11 +19,19 @@ pub fn Tallies.refusals_of(self, caller: Str) -> Size { @by_caller.get(caller)?.
 
 pub fn Tallies.used_by(self, caller: Str) -> Used { @by_caller.get(caller)?.used else 0 }
 
-// Leaves out the callers with no refusals, which makes it quicker to look up a great many.
-pub fn Tallies.only_refused(self) -> Tallies {
+// Leaves out the callers for which a report would show only zeros, which makes it quicker to look
+// up a great many. Work is only shown for a flood.
+pub fn Tallies.for_report(self, flood_size: Int) -> Tallies {
   claim every name: Text { result.refusals_of(name) == @refusals_of(name) }
+  claim every name: Text {
+    if @requests_of(name) >= flood_size { result.used_by(name) == @used_by(name) }
+  }
 
-  Tallies { by_caller: @by_caller.filter((_, tally) => tally.refused > 0) }
+  by_caller = @by_caller.filter((_, tally) => {
+    tally.refused > 0 or (tally.used > 0 and tally.requests >= flood_size)
+  })
+
+  Tallies { by_caller }
 }
 
 // A refusal never adds a record, or anyone could use up memory by being refused under new names.

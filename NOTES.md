@@ -1,7 +1,7 @@
 # Notes
 
 ## Open questions
-None.
+- **May a new field in a report break a pattern that lists all the old ones?** Programs that build are meant to go on building, but a flood has to show `used`. So a pattern that names every other field of `Caller`, with no `..`, now has to add that. Reading fields, and making a `Caller` without `used`, still work.
 
 ## Rules that must always hold
 1. My request is refused only when every queue in my hand is full. Otherwise it joins the lightest one that has room.
@@ -11,7 +11,7 @@ None.
 5. No place stays idle while a request that isn't held is waiting, so a flood's held requests never stop mine from starting.
 6. My accepted request is never lost and never started twice. Even if it's held, it starts in the end unless it's canceled, as long as running requests finish and dispatching goes on.
 7. Queues take turns by the work that they've consumed, so a flood can't starve a queue that it doesn't share, for as long as that queue has a request that isn't held.
-8. The space that's used depends on the limits, and not on how many callers there have been. Nothing is kept of a caller with nothing waiting or running.
+8. The space that's used depends on the limits, and not on how many callers there have been. Nothing is kept of a caller with nothing waiting or running, and any other takes memory in proportion to the requests that it has here now.
 9. The package never stops my program from being released, whichever calls it makes and however it shares the queue. I don't have to edit it, grant it access or write a proof about it.
 10. No order of calls makes an index go out of range. A call can stop my program only for an argument that README.md rules out, or if a counter or a total overflows or memory runs out.
 11. Counting refusals never changes which requests are accepted, or when they start.

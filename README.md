@@ -63,7 +63,7 @@ Inside `cores.each`, that line would give each core a queue and limits of its ow
 - An estimate is corrected when its request finishes, but should be of about the right size. One that's far too high holds its queue back until then, and everyone else waits while the queue makes up those turns. Ones that are far too low, such as zero, make a flood's backlog look light, so a busy neighbor may join it.
 - A negative estimate or duration panics, so measure with a monotonic clock. So does giving `usage` a number that isn't from 0 to `queues - 1`.
 
-It holds at most `queues * queue_length + concurrency` requests, each with its caller's name. For each of those callers it keeps three numbers and another copy of the name, and it keeps nothing about any other caller. With the default limits, a request takes about 0.3 µs from `submit` to `finish` ([bench/main.stet](bench/main.stet)). That grows with the square of `hand_size` and the logarithm of `queues`, and a `cancel` may move half a queue. A `finish` takes about 4 ns more for each request that's running in the same queue.
+It holds at most `queues * queue_length + concurrency` requests, each with its caller's name. For each of those callers it keeps three numbers and another copy of the name, and it keeps nothing about any other caller. Each queue keeps room for the most requests that have waited in it at once, and the tables of callers for the most that have been here at once. With the default limits, a request takes about 0.3 µs from `submit` to `finish` ([bench/main.stet](bench/main.stet)). That grows with the square of `hand_size` and the logarithm of `queues`, and a `cancel` may move half a queue. A `finish` takes about 4 ns more for each request that's running in the same queue.
 
 ## Counting refusals
 A large batch and a runaway client can have just as many requests waiting. Their refusals tell them apart.
@@ -94,7 +94,7 @@ A waiting request is *held* if its caller is at that limit, or is one short of i
 - **Choosing it.** Work out how many places everyone else needs at their busiest, which is their requests per second times the seconds that each takes, with some to spare. Take that from `concurrency`, and divide the rest by the number of floods that you want to withstand at once. Check that it's enough for your largest ordinary caller, which can finish no more than the limit in the time that one request takes, even when the service is otherwise idle.
 - **Several floods can still fill the places between them.** With 8 places and a limit of 4, two are enough. So is one flood that can use two names.
 - **Time.** With the default limits, it adds about 0.25 µs to a request from `submit` to `finish`, divided among the three calls, and about as much to one that's canceled. For a flood that grows with `hand_size`, to about 3 µs at 64, but not with its backlog. A `dispatch` also takes 2 to 10 ns for each held request that it passes, so passing 100,000 takes up to a millisecond, and a `cancel` searches its caller's older requests in that queue. Without the limit, there's none of this cost.
-- **Space.** It adds a number for each queue, and a record for each caller with something waiting or running, which has another copy of its name.
+- **Space.** It adds a number for each queue, and a record for each caller with something waiting or running, which has another copy of its name. That takes memory in proportion to the requests that the caller has now, whatever backlog it once had.
 
 ### A limit of 1 can stall a neighbor
 **With `caller_concurrency: 1`, someone else's slow request can stop all of a caller's requests, even if the two share only one queue.** That queue gets no turn until the other busy queues have each done as much work. A caller's requests start in order, so once its oldest is in that queue, the rest wait too. On a busy service, one request of 10 seconds has stopped a neighbor for 57. Meanwhile the neighbor's hand fills up and it's refused, so a report may list it as the first flood.
@@ -124,7 +124,7 @@ A queue's *position* is its charge plus any turns that it has skipped, and the *
 - **Requests.** An accepted request stays in its queue until it's started or canceled, and only one of those happens, once. A FairQueue never issues the same ticket twice.
 - **Turns.** Of the queues with a request that isn't held, the one with the lowest position starts its oldest such request. A queue skips turns only as NOTES.md says, and an estimate counts in its position only until that request finishes. The level never goes back, and never rises past a queue with a request that isn't held. Once nothing is waiting or running, no queue is ahead of the level.
 - **No starving.** For as long as a queue has a request that isn't held, no other queue finishes more than four rounds of work beyond what that one finishes, whatever calls are made ([shares.stet](shares.stet)). A round is `concurrency` times the longest estimate or duration that has ever been given, and each request counts for at least a microsecond. So one very long request loosens this bound for good. It limits work and not time, so it's for you to keep dispatching and finishing.
-- **Space.** No more than `queues * queue_length + concurrency` requests are kept, and nothing is kept of a caller with nothing waiting or running. This limits requests and callers, and not bytes. A name can be of any length, and with `caller_concurrency`, a caller that has one request left in a queue can still take up memory for the backlog that it had there.
+- **Space.** No more than `queues * queue_length + concurrency` requests are kept, and nothing is kept of a caller with nothing waiting or running. This limits requests and callers, and not bytes. A name can be of any length, and how much memory they take is only tested.
 - **Reports.** The floods are exactly the callers with at least `flood_size` requests waiting. The neighbors are exactly the other callers that share a queue with a flood, among those that have a request waiting or running or are named in `others`. Each is listed once, in the order that NOTES.md gives. Its queues, its counts and whether it's trapped are right, with refusals and a flood's work counted as above.
 - **Indexes.** No order of calls makes an index go out of range.
 
@@ -135,7 +135,7 @@ The proofs are checked for the request types that this project uses, such as Int
 - How ties are broken, between equally light queues and between equal positions. Every call and every report is compared with a slow model, with and without `caller_concurrency`.
 - That a printed name is escaped, which is tried for every character, and that a report reads back from its JSON.
 - That an importing program can be released, and can print and encode a report. The scripts in test/ release the example above, the demo, and a program that says `must only panic explicitly` and makes every call, on its own queue and through each kind of port ([test/import.sh](test/import.sh)).
-- That a FairQueue holds the same number of bytes after 16,000 callers as after 160.
+- That a FairQueue holds the same number of bytes after 16,000 callers as after 160, and that a caller's memory is in proportion to the requests that it has now.
 - That names picked to trap a caller under one secret don't trap it under another.
 - Use by several tasks at once, and by several cores through the demo's service ([test/cores.sh](test/cores.sh)).
 

@@ -107,7 +107,7 @@ A waiting request is *held* if its caller is at that limit, or is one short of i
 ## Releasing your program
 `stet release` works whichever calls you make, with or without `caller_concurrency`, and whether one task owns the queue or several share it. You don't need to grant the package any access, or write any proofs. These times are for four cores and an empty cache:
 - **Adding the package** takes about 10 seconds, and doesn't wait for its claims to be proved.
-- **A release** takes about 30 seconds longer, mostly to prove some of the package's claims again for your type of request. That's cached, so it isn't repeated after an ordinary edit of your code. Commit the proofs/found/ that it writes, which saves other machines about 10 of those seconds.
+- **A release** takes 30 to 45 seconds longer, mostly to prove some of the package's claims again for your type of request. That's cached, so it isn't repeated after an ordinary edit of your code. Commit the proofs/found/ that it writes, which saves other machines about 10 of those seconds.
 
 Your program can say `must only panic explicitly`, however it shares the queue. It then has to show only that the values which it makes fit their types, such as that a duration isn't negative. It can't put the package's calls under the stricter `must not panic`, since the overflow of counters and totals is checked at run time.
 

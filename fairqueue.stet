@@ -459,7 +459,7 @@ pub fn FairQueue.usage(self, queue: Size) -> Usage {
   claim result.waiting == @line(queue).size and result.used == @queues[queue].account.used
   claim result.charged == result.used + @runs(queue).sum(run => run.estimate.micros())
 
-  (@queues.get(queue) else panic("there's no queue {queue}")).usage()
+  (@queues.get(queue) else panic("the queue number is out of range")).usage()
 }
 
 // Reports the floods, which are the callers with at least `flood_size` requests waiting, and the

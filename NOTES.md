@@ -1,7 +1,5 @@
 # Notes
-
-## Open questions
-- **May a new field in a report break a pattern that lists all the old ones?** Programs that build are meant to go on building, but a flood has to show `used`. So a pattern that names every other field of `Caller`, with no `..`, now has to add that. Reading fields, and making a `Caller` without `used`, still work.
+README.md explains the words that are used here, such as *held*, *position* and *level*.
 
 ## Rules that must always hold
 1. My request is refused only when every queue in my hand is full. Otherwise it joins the lightest one that has room.
@@ -14,26 +12,17 @@
 8. The space that's used depends on the limits, and not on how many callers there have been. Nothing is kept of a caller with nothing waiting or running, and any other takes memory in proportion to the requests that it has here now.
 9. The package never stops my program from being released, whichever calls it makes and however it shares the queue. I don't have to edit it, grant it access or write a proof about it.
 10. No order of calls makes an index go out of range. A call can stop my program only for an argument that README.md rules out, or if a counter or a total overflows or memory runs out.
-11. Counting refusals never changes which requests are accepted, or when they start.
-12. My count of refusals never includes another caller's.
-13. A report's total is exactly the number of requests that were refused since the fair queue was made.
-14. The work that a report shows for me never includes another caller's.
+11. The refusals and the work that a report shows for me never include another caller's, and its total is exactly the number of requests that were refused since the fair queue was made.
 
 ## Other rules
-- A queue is full when `queue_length` requests are waiting in it. Running ones don't count, and a request needs room to wait even if it could start at once.
-- A queue's weight is the estimates of its waiting requests, plus however far its position is ahead of the level. It trusts the estimates, but a waiting request weighs at least a microsecond.
-- With `caller_concurrency`, a waiting request is held if its caller has that many running, or is one short and has an older request waiting in any queue. A held request doesn't start, even if places are idle.
-- A held request takes room, weighs on its queue, counts toward a flood and can be canceled. Canceling a caller's oldest request may release its next.
-- Of the queues with a request that isn't held, the one with the lowest position starts its oldest such request.
-- Of equally light queues, a request joins the first in its hand. Of queues with equal positions, the one that has waited longest goes first, counting from its last turn or from when it was last empty. Time spent held counts as waiting, so it doesn't matter which was released first.
-- A queue that's empty, or in which every request is held, can't save up turns. When it next has a request that isn't held, it skips ahead to the level that the turns have reached, which leaves out estimates. Skipping never changes its charge.
-- A request's work counts from where its queue stood when it started. So once it has finished, its estimate has no part in the queue's position, even if the queue has skipped since.
-- A queue that was kept waiting by an estimate that proves too high gets those turns back, except for any that it has skipped.
-- A queue that's ahead stays ahead even if it empties. But once nothing at all is waiting or running, every queue starts even again.
-- A request that reports no work is charged none, but its queue skips a microsecond, so that such requests can't keep the turn forever.
+- Running requests take no room in their queue, and a request needs room to wait even if it could start at once.
+- A queue's weight is the estimates of its waiting requests, plus however far its position is ahead of the level. A waiting request weighs at least a microsecond.
+- A held request weighs on its queue, counts toward a flood and can be canceled.
 - A canceled request costs its queue nothing.
-- A report lists floods by most waiting, and neighbors by most queues shared, and then each by name. A flood is never listed as a neighbor.
-- A caller's count is of its refusals since it last had nothing waiting or running. A refusal at such a time counts only in the total, even if a later request is accepted. Nothing else resets a count.
-- A refusal counts once, whatever the size of the hand. A request that's held or canceled isn't a refusal.
-- A flood's work is the microseconds reported for its own finished requests, since it last had nothing waiting or running. Estimates don't count, and it has no effect on who is listed or in what order.
-- Callers' names are compared byte for byte. A printed report quotes them as JSON does, and also escapes U+007F to U+009F, U+2028 to U+202E and U+2066 to U+2069, in the form `\u009b`.
+- Of equally light queues, a request joins the first in its hand. Of queues with equal positions, the one that has waited longest goes first, counting from its last turn or from when it was last empty. Time spent held counts as waiting, so it doesn't matter which was released first.
+- A queue that's empty, or in which every request is held, can't save up turns. When it next has a request that isn't held, it skips ahead to the level, which leaves out estimates. Skipping never changes its charge.
+- A request's work counts from where its queue stood when it started, even if the queue has skipped since. So a queue that was kept waiting by an estimate that proves too high gets those turns back, except for any that it has skipped.
+- A queue that's ahead stays ahead even if it empties, until nothing at all is waiting or running.
+- A request that reports no work is charged none, but its queue skips a microsecond, so that such requests can't keep the turn forever.
+- A report lists floods by most waiting, and neighbors by most queues shared, and then each by name.
+- Callers' names are compared byte for byte. A printed report quotes them as JSON does, and also escapes U+007F to U+009F, U+2028 to U+202E and U+2066 to U+2069.

@@ -6,7 +6,7 @@ import random
 type Few = Int where 1 <= it <= 4
 
 // A service whose floods fill their hands again whenever there's room. A request is its real work.
-type Service {
+type FloodedService {
   jobs: FairQueue<Duration>,
   rng: random.Rng,
   floods: Int = 0,
@@ -17,14 +17,19 @@ type Service {
 const queues = 16
 const longest = 10ms
 
-fn Service.new(concurrency: Few, hand_size: Few, seed: u8, is_honest: Bool) -> Service {
+fn FloodedService.new(
+  concurrency: Few,
+  hand_size: Few,
+  seed: u8,
+  is_honest: Bool,
+) -> FloodedService {
   limits = Limits { concurrency, queues, hand_size, queue_length: 2 }
-  Service { jobs: FairQueue.new(limits, [seed]), rng: random.new(seed), is_honest }
+  FloodedService { jobs: FairQueue.new(limits, [seed]), rng: random.new(seed), is_honest }
 }
 
 // The first flood's requests take up to 1 ms, the second's up to 4 ms, and so on. Wrong estimates
 // are always zero for some floods, and mostly too high for the others.
-fn Service.flood(edit self) {
+fn FloodedService.flood(edit self) {
   for n in 0..@floods {
     loop {
       work = (1 + @rng.below(1 + 3 * n)) * 1ms
@@ -35,7 +40,7 @@ fn Service.flood(edit self) {
 }
 
 // Starts one request, after finishing any one of those that are running if it has to.
-fn Service.take_turn(edit self) -> Started<Duration> {
+fn FloodedService.take_turn(edit self) -> Started<Duration> {
   @flood()
   if @running.size == @jobs.limits.concurrency {
     done = @running.swap_remove(@rng.below(@running.size))
@@ -47,17 +52,17 @@ fn Service.take_turn(edit self) -> Started<Duration> {
   started
 }
 
-fn Service.flooded(self) -> List<Size> {
+fn FloodedService.flooded(self) -> List<Size> {
   Set.of(List.filled_by(@floods, n => n).flat_map(n => @jobs.hand_of("flood {n}"))).keys()
 }
 
-fn Service.charges(self) -> List<i128> {
+fn FloodedService.charges(self) -> List<i128> {
   List.filled_by(queues, queue => @jobs.usage(queue).charged)
 }
 
 test "every busy queue stays within one round of the others" (sizes: (Few, Few, Few), seed: u8) {
   (concurrency, hand_size, floods) = sizes
-  var service = Service(concurrency, hand_size, seed, is_honest: false)
+  var service = FloodedService(concurrency, hand_size, seed, is_honest: false)
   service.floods = floods
   busy = service.flooded()
   for _ in 0..200 {
@@ -69,7 +74,7 @@ test "every busy queue stays within one round of the others" (sizes: (Few, Few, 
 
 test "floods that come late get even shares from then on" (sizes: (Few, Few), seed: u8) {
   (concurrency, hand_size) = sizes
-  var service = Service(concurrency, hand_size, seed, is_honest: false)
+  var service = FloodedService(concurrency, hand_size, seed, is_honest: false)
   service.floods = 1
   for _ in 0..400 { _ = service.take_turn() }
 
@@ -89,7 +94,7 @@ test "a quiet caller waits for at most one turn of each flooded queue" (
   seed: u8,
 ) {
   (concurrency, hand_size) = sizes
-  var service = Service(concurrency, hand_size, seed, is_honest: true)
+  var service = FloodedService(concurrency, hand_size, seed, is_honest: true)
   service.floods = 3
   busy = service.flooded()
   var served = Set<Size>()

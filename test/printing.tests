@@ -1,7 +1,7 @@
 // Checks that a report can be passed on whole, and that a caller's name does no harm on the way.
 import fairqueue { FairQueue, Limits, Neighbor, Report }
 import json
-import ./service { Service }
+import ./support/helpers { Driver }
 
 const room_for_3 = Limits { concurrency: 2, queues: 1, hand_size: 1, queue_length: 3 }
 
@@ -13,10 +13,10 @@ fn report_on(name: Str) -> Report {
 }
 
 test "a printed report begins with the total of refusals" {
-  var service = Service(room_for_3)
-  service.submit("B1 A1 A2")
-  expect service.submit("A3") fails _
-  expect "{service.jobs.report(flood_size: 2)}".starts_with(`Report { refused: 1, floods: [`)
+  var driver = Driver(room_for_3)
+  driver.submit("B1 A1 A2")
+  expect driver.submit("A3") fails _
+  expect "{driver.jobs.report(flood_size: 2)}".starts_with(`Report { refused: 1, floods: [`)
 }
 
 test "a printed name can't send commands to a terminal, or reverse the text" {

@@ -1,6 +1,6 @@
 // Examples of the work that a report shows for each flood. "A1" is caller A's first request.
 import fairqueue { FairQueue, Limits, NotRunning, Ticket, Used }
-import ./service { Service }
+import ./support/helpers { Driver }
 
 const room_for_3 = Limits { concurrency: 2, queues: 1, hand_size: 1, queue_length: 3 }
 
@@ -51,30 +51,30 @@ test "with a limit of 2, only the neighbor's requests in the shared queue have t
 }
 
 test "a flood's work is what its own requests reported, until it's next idle" {
-  var service = Service(Limits { ..room_for_3, caller_concurrency: each(none, 2) })
-  service.submit("A1 B1 A2")
-  expect service.drain() == "A1 B1"
-  expect floods_in(service.jobs, 1) == [("A", 1, 0)]
+  var driver = Driver(Limits { ..room_for_3, caller_concurrency: each(none, 2) })
+  driver.submit("A1 B1 A2")
+  expect driver.drain() == "A1 B1"
+  expect floods_in(driver.jobs, 1) == [("A", 1, 0)]
 
-  service.finish("B1", 3ms)
-  service.finish("A1", 25ms)
-  expect service.finish("A1", 25ms) fails NotRunning {}
-  expect floods_in(service.jobs, 1) == [("A", 1, 25_000)]
-  expect "{service.jobs.report(flood_size: 1)}".contains("used: 25000,")
+  driver.finish("B1", 3ms)
+  driver.finish("A1", 25ms)
+  expect driver.finish("A1", 25ms) fails NotRunning {}
+  expect floods_in(driver.jobs, 1) == [("A", 1, 25_000)]
+  expect "{driver.jobs.report(flood_size: 1)}".contains("used: 25000,")
 
-  service.cancel("A2")
-  service.submit("A3")
-  expect floods_in(service.jobs, 1) == [("A", 1, 0)]
+  driver.cancel("A2")
+  driver.submit("A3")
+  expect floods_in(driver.jobs, 1) == [("A", 1, 0)]
 }
 
 test "a flood's work stays exact beyond the longest Duration" {
-  var service = Service(room_for_3)
-  service.submit("A0")
+  var driver = Driver(room_for_3)
+  driver.submit("A0")
   for n in 0..100 {
-    expect service.drain() == "A{n}"
-    service.submit("A{n + 1}")
-    service.finish("A{n}", (1 << 60) * 1us)
+    expect driver.drain() == "A{n}"
+    driver.submit("A{n + 1}")
+    driver.finish("A{n}", (1 << 60) * 1us)
   }
 
-  expect floods_in(service.jobs, 1) == [("A", 1, i128(1 << 60) * 100)]
+  expect floods_in(driver.jobs, 1) == [("A", 1, i128(1 << 60) * 100)]
 }

@@ -1,163 +1,0 @@
-// Examples of the limit on how many requests one caller may run. "A1" is caller A's first request.
-import fairqueue { Caller, FairQueue, Full, Limits, Neighbor, Report, Ticket, Usage }
-import sim
-import tasks
-import ./service { Service }
-
-const one_queue = Limits { concurrency: 4, queues: 1, hand_size: 1 }
-
-test "a neighbor passes a flood's held requests, and a place stays idle" {
-  var service = Service(Limits { ..one_queue, caller_concurrency: 2 })
-  service.submit("A1 A2 A3 A4 B1")
-  expect service.drain() == "A1 A2 B1" and service.jobs.running_count() == 3
-  expect service.jobs.report(flood_size: 2) == Report {
-    floods: [Caller { name: "A", waiting: 2, running: 2, hand: [0] }],
-    neighbors: [Neighbor { name: "B", shared: [0], is_trapped: true }],
-  }
-
-  service.finish("B1", 3ms)
-  expect service.drain() == ""
-  expect service.jobs.usage(0) == Usage { waiting: 2, used: 3000, charged: 23_000 }
-  service.finish("A2", 25ms)
-  expect service.drain() == "A3"
-  expect service.jobs.usage(0) == Usage { waiting: 1, used: 28_000, charged: 48_000 }
-}
-
-test "without the limit, a flood can take every place" {
-  var service = Service(one_queue)
-  service.submit("A1 A2 A3 A4 B1")
-  expect service.drain() == "A1 A2 A3 A4"
-}
-
-fn is_refused(caller_concurrency: Int) -> Bool {
-  _ = tasks.isolated(() => Limits { ..one_queue, caller_concurrency }) catch _ { return true }
-  false
-}
-
-test "the limit is from 1 to the concurrency" {
-  sim.allow_panics(3)
-  expect [-1, 0, 5].all(limit => is_refused(limit))
-  expect not [1, 2, 3, 4].any(limit => is_refused(limit))
-}
-
-test "the limit is counted over the whole hand" {
-  var service = Service(Limits { concurrency: 4, queues: 8, hand_size: 3, caller_concurrency: 2 })
-  service.submit("A1 A2 A3 A4 A5 A6")
-  expect service.jobs.hand_of("A").all(queue => service.jobs.usage(queue).waiting == 2)
-  expect service.drain() == "A1 A2"
-}
-
-test "a held request takes room, and can be canceled" {
-  var service = Service(Limits { ..one_queue, queue_length: 2, caller_concurrency: 1 })
-  service.submit("A1")
-  expect service.drain() == "A1"
-  service.submit("A2 A3")
-  expect service.drain() == ""
-  expect service.submit("B1") fails Full { request: "B1" }
-  expect service.jobs.cancel(service.tickets["A2"]) == "A2"
-  service.submit("B1")
-  expect service.drain() == "B1"
-  service.finish("A1")
-  expect service.drain() == "A3"
-}
-
-// Lists what each drain starts, when A's first request is slow and shares a queue with its third.
-fn order_after_slow_start(limits: Limits) -> List<Text> {
-  var service = Service(limits)
-  service.submit("A1 A2 A3 A4")
-  expect service.queue_of("A1") == service.queue_of("A3")
-  expect service.queue_of("A2") == service.queue_of("A4")
-  expect service.queue_of("A1") != service.queue_of("A2")
-  List.filled_by(4, _ => {
-    started = service.drain()
-    service.finish(started, if started == "A1" { 50ms } else { 10ms })
-    started
-  })
-}
-
-test "with a limit of 1, a caller's requests start in the order that they were accepted" {
-  limits = Limits { concurrency: 4, queues: 2, hand_size: 2, caller_concurrency: 1 }
-  expect order_after_slow_start(limits) == ["A1", "A2", "A3", "A4"]
-  expect order_after_slow_start(Limits { concurrency: 1, queues: 2, hand_size: 2 })
-    == ["A1", "A2", "A4", "A3"]
-}
-
-test "a queue can't save up turns while every request in it is held" {
-  limits = Limits {
-    concurrency: 2,
-    queues: 2,
-    hand_size: 1,
-    queue_length: 200,
-    caller_concurrency: 1,
-  }
-
-  var service = Service(limits)
-  service.submit("A1 A2")
-  for n in 1..=110 { service.submit("B{n}") }
-  expect service.drain() == "A1 B1"
-  for n in 1..=99 {
-    service.finish("B{n}")
-    expect service.drain() == "B{n + 1}"
-  }
-
-  service.submit("C1 C2 C3")
-  expect service.queue_of("C1") == service.queue_of("A1")
-  expect service.queue_of("B1") != service.queue_of("A1")
-  expect service.jobs.usage(service.queue_of("A1")).charged == 10_000
-
-  var last = "B100"
-  for next in "C1 B101 C2 B102 C3 B103".words() {
-    service.finish(last)
-    last = service.drain()
-    expect last == next
-  }
-
-  expect service.jobs.cancel(service.tickets["A2"]) == "A2"
-}
-
-test "a released queue skips to the level, and wins a tie with one that has waited less" {
-  var service = Service(Limits { concurrency: 3, queues: 2, hand_size: 1, caller_concurrency: 1 })
-  service.submit("A1 A2 A3 B1 B2 B3 B4 B5")
-  expect service.drain() == "A1 B1"
-  for n in 1..=2 {
-    service.finish("B{n}")
-    expect service.drain() == "B{n + 1}"
-  }
-
-  // B's queue is at 30 ms and the level is at 20, so A's is released there, and not at 1.
-  service.finish("B3")
-  service.finish("A1", 1ms)
-  expect service.jobs.dispatch()?.request == "A2"
-  service.finish("A2", 11ms)
-  expect service.drain() == "B4 A3"
-
-  // Now A's is held first and released last, and both end up at 41 ms.
-  service.submit("A4")
-  service.finish("B4", 1ms)
-  expect service.drain() == "B5"
-  service.submit("B6")
-  service.finish("B5", 10ms)
-  service.finish("A3", 10ms)
-  expect service.drain() == "A4 B6"
-}
-
-test "time spent held counts as waiting when positions tie" {
-  var service = Service(Limits { concurrency: 2, queues: 2, hand_size: 1, caller_concurrency: 1 })
-  service.submit("A1 B1 A2 B2")
-  expect service.queue_of("A1") != service.queue_of("B1")
-  expect service.drain() == "A1 B1"
-  service.finish("B1")
-  service.finish("A1")
-  expect service.drain() == "A2 B2"
-}
-
-test "a caller's newer requests can't keep its last place from one in a queue that's far ahead" {
-  var service = Service(Limits { concurrency: 4, queues: 2, hand_size: 2, caller_concurrency: 2 })
-  service.submit("A1 A2 A3 A4")
-  expect service.drain() == "A1 A2"
-  service.finish("A1", 1h)
-  service.submit("A5 A6")
-  expect service.queue_of("A3") == service.queue_of("A1")
-  expect service.queue_of("A5") == service.queue_of("A2")
-  expect service.drain() == "A3"
-}

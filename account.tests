@@ -1,6 +1,6 @@
 import sim
 
-type Few = Int where 1 <= it <= 10
+type Kept = Int where 1 <= it <= 10
 
 // A copy of a List has no spare room, so this asks for some, and sees whether that allocates.
 fn has_room_for<T: Owned>(edit items: List<T>, more: Int) -> Bool {
@@ -9,7 +9,7 @@ fn has_room_for<T: Owned>(edit items: List<T>, more: Int) -> Bool {
 
 test "it takes memory for the requests that are running now, however many once were" (
   more: u8,
-  kept: Few,
+  kept: Kept,
 ) {
   var account = Account.new()
   for serial in 0..kept + more {

@@ -1,13 +1,15 @@
 // Examples of the limit on how many requests one caller may run. "A1" is caller A's first request.
 import fairqueue { Caller, FairQueue, Full, Limits, Neighbor, Report, Ticket, Usage }
 import sim
-import tasks
-import ./support/helpers { Driver }
+import ./support/helpers { Driver, one_queue, panics }
 
-const one_queue = Limits { concurrency: 4, queues: 1, hand_size: 1 }
+// Given two queues and hands of 1, this deals one to A and C, and the other to B.
+const secret = "secret 6"
+
+fn with_limit(caller_concurrency: Int) -> Limits { Limits { ..one_queue, caller_concurrency } }
 
 test "a neighbor passes a flood's held requests, and a place stays idle" {
-  var driver = Driver(Limits { ..one_queue, caller_concurrency: 2 })
+  var driver = Driver(with_limit(2))
   driver.submit("A1 A2 A3 A4 B1")
   expect driver.drain() == "A1 A2 B1" and driver.jobs.running_count() == 3
   expect driver.jobs.report(flood_size: 2) == Report {
@@ -29,19 +31,15 @@ test "without the limit, a flood can take every place" {
   expect driver.drain() == "A1 A2 A3 A4"
 }
 
-fn is_refused(caller_concurrency: Int) -> Bool {
-  _ = tasks.isolated(() => Limits { ..one_queue, caller_concurrency }) catch _ { return true }
-  false
-}
-
 test "the limit is from 1 to the concurrency" {
   sim.allow_panics(3)
-  expect [-1, 0, 5].all(limit => is_refused(limit))
-  expect not [1, 2, 3, 4].any(limit => is_refused(limit))
+  expect [-1, 0, 5].all(limit => panics(() => with_limit(limit)))
+  expect not [1, 2, 3, 4].any(limit => panics(() => with_limit(limit)))
 }
 
 test "the limit is counted over the whole hand" {
-  var driver = Driver(Limits { concurrency: 4, queues: 8, hand_size: 3, caller_concurrency: 2 })
+  limits = Limits { concurrency: 4, queues: 8, hand_size: 3, caller_concurrency: 2 }
+  var driver = Driver(limits, secret)
   driver.submit("A1 A2 A3 A4 A5 A6")
   expect driver.jobs.hand_of("A").all(queue => driver.jobs.usage(queue).waiting == 2)
   expect driver.drain() == "A1 A2"
@@ -63,7 +61,7 @@ test "a held request takes room, and can be canceled" {
 
 // Lists what each drain starts, when A's first request is slow and shares a queue with its third.
 fn order_after_slow_start(limits: Limits) -> List<Text> {
-  var driver = Driver(limits)
+  var driver = Driver(limits, secret)
   driver.submit("A1 A2 A3 A4")
   expect driver.queue_of("A1") == driver.queue_of("A3")
   expect driver.queue_of("A2") == driver.queue_of("A4")
@@ -91,7 +89,7 @@ test "a queue can't save up turns while every request in it is held" {
     caller_concurrency: 1,
   }
 
-  var driver = Driver(limits)
+  var driver = Driver(limits, secret)
   driver.submit("A1 A2")
   for n in 1..=110 { driver.submit("B{n}") }
   expect driver.drain() == "A1 B1"
@@ -116,7 +114,8 @@ test "a queue can't save up turns while every request in it is held" {
 }
 
 test "a released queue skips to the level, and wins a tie with one that has waited less" {
-  var driver = Driver(Limits { concurrency: 3, queues: 2, hand_size: 1, caller_concurrency: 1 })
+  limits = Limits { concurrency: 3, queues: 2, hand_size: 1, caller_concurrency: 1 }
+  var driver = Driver(limits, secret)
   driver.submit("A1 A2 A3 B1 B2 B3 B4 B5")
   expect driver.drain() == "A1 B1"
   for n in 1..=2 {
@@ -142,7 +141,8 @@ test "a released queue skips to the level, and wins a tie with one that has wait
 }
 
 test "time spent held counts as waiting when positions tie" {
-  var driver = Driver(Limits { concurrency: 2, queues: 2, hand_size: 1, caller_concurrency: 1 })
+  limits = Limits { concurrency: 2, queues: 2, hand_size: 1, caller_concurrency: 1 }
+  var driver = Driver(limits, secret)
   driver.submit("A1 B1 A2 B2")
   expect driver.queue_of("A1") != driver.queue_of("B1")
   expect driver.drain() == "A1 B1"
@@ -152,7 +152,8 @@ test "time spent held counts as waiting when positions tie" {
 }
 
 test "a caller's newer requests can't keep its last place from one in a queue that's far ahead" {
-  var driver = Driver(Limits { concurrency: 4, queues: 2, hand_size: 2, caller_concurrency: 2 })
+  limits = Limits { concurrency: 4, queues: 2, hand_size: 2, caller_concurrency: 2 }
+  var driver = Driver(limits, secret)
   driver.submit("A1 A2 A3 A4")
   expect driver.drain() == "A1 A2"
   driver.finish("A1", 1h)

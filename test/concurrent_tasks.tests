@@ -1,6 +1,7 @@
 import fairqueue { FairQueue, Limits, NotRunning }
 import sim
 import tasks
+import ./support/helpers { panics }
 
 shared port Jobs = FairQueue<Int>
 shared port Outcomes = Ledger { add, add_refused, begin_work, end_work, snapshot }
@@ -122,7 +123,7 @@ test "a queue number that's out of range stops only the call that gave it"
     with Jobs = FairQueue<Int>.new(limits, "secret") {
   sim.allow_panics(1)
   ticket = Jobs.submit("ann", 0, 1ms)
-  expect tasks.isolated(() => Jobs.usage(limits.queues)) fails tasks.StopReport { .. }
+  expect panics(() => Jobs.usage(limits.queues))
   expect Jobs.usage(ticket.queue).waiting == 1
 }
 

@@ -3,8 +3,8 @@
 // share.
 import fairqueue { FairQueue, Limits, Started }
 import random
+import ./support/helpers { Few }
 
-type Few = Int where 1 <= it <= 4
 data Request { id: Int, caller: Int }
 
 const callers = 4

@@ -2,8 +2,7 @@
 // or positions, so they can catch a mistake that the package and the model both make.
 import fairqueue { FairQueue, Limits, Started }
 import random
-
-type Few = Int where 1 <= it <= 4
+import ./support/helpers { Few }
 
 // A service whose floods fill their hands again whenever there's room. A request is its real work.
 type FloodedService {

@@ -2,6 +2,7 @@
 // and works out the rest from that. All that it takes from the package is each caller's hand.
 import fairqueue { Caller, FairQueue, Full, Limits, Neighbor, NotRunning, Report, Ticket }
 import random
+import ./support/helpers { Few }
 
 type Stage = waiting | running | finished(Int) | canceled
 
@@ -172,8 +173,7 @@ fn Model.report(self, flood_size: Int, others: [Text], hand_of: fn(Str) -> List<
   Report { floods, neighbors, refused: @refusals.size }
 }
 
-// These are small, so that hands overlap, queues fill up and positions tie.
-type Few = Int where 1 <= it <= 4
+// This is small, so that positions tie.
 type Amount = Int where 0 <= it <= 6
 
 // A u8 picks a request.

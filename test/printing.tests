@@ -1,9 +1,7 @@
 // Checks that a report can be passed on whole, and that a caller's name does no harm on the way.
 import fairqueue { FairQueue, Limits, Neighbor, Report }
 import json
-import ./support/helpers { Driver }
-
-const room_for_3 = Limits { concurrency: 2, queues: 1, hand_size: 1, queue_length: 3 }
+import ./support/helpers { Driver, room_for_3 }
 
 // The caller with this name is the only flood.
 fn report_on(name: Str) -> Report {

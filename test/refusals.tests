@@ -1,8 +1,6 @@
 // Examples of the counts of refusals in a report. "A1" is caller A's first request.
 import fairqueue { Caller, FairQueue, Full, Limits, Neighbor, Report }
-import ./support/helpers { Driver }
-
-const room_for_3 = Limits { concurrency: 2, queues: 1, hand_size: 1, queue_length: 3 }
+import ./support/helpers { Driver, room_for_3 }
 
 fn expect_refused(edit driver: Driver, names: Str) {
   for name in names.words() { expect driver.submit(name) fails Full { request: name } }
@@ -100,7 +98,8 @@ test "refusals don't change the order of the floods" {
 }
 
 test "a refusal counts once, however many queues are in the hand" {
-  var driver = Driver(Limits { concurrency: 2, queues: 2, hand_size: 2, queue_length: 1 })
+  var driver =
+    Driver(Limits { concurrency: 2, queues: 2, hand_size: 2, queue_length: 1 }, "secret 6")
   driver.submit("A1 A2")
   expect_refused(edit driver, "A3")
   expect report(driver).refused == 1

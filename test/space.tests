@@ -1,6 +1,7 @@
 // Checks that callers leave nothing behind, whatever becomes of their requests.
 import fairqueue { FairQueue, Limits, Ticket }
 import sim
+import ./support/helpers { Few }
 
 const limits = Limits { concurrency: 2, queues: 4, hand_size: 2, queue_length: 2 }
 
@@ -108,7 +109,6 @@ test "a queue that's twice as long takes less than three times the memory" {
 
 type Ending = cancel_oldest | cancel_newest | cancel_scattered | run
 type Backlog = Int where 1 <= it <= 300
-type Few = Int where 1 <= it <= 4
 
 // Fills up to `backlog` of the room that's left, and then ends all but `kept` of those requests.
 fn swell(edit jobs: FairQueue<Int>, caller: Str, backlog: Int, kept: Int, ending: Ending) {

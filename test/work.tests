@@ -1,53 +1,44 @@
 // Examples of the work that a report shows for each flood. "A1" is caller A's first request.
 import fairqueue { FairQueue, Limits, NotRunning, Ticket, Used }
-import ./support/helpers { Driver }
-
-const room_for_3 = Limits { concurrency: 2, queues: 1, hand_size: 1, queue_length: 3 }
+import ./support/helpers { Driver, room_for_3 }
 
 // Lists each flood's name, how many it has waiting and the work that it has used.
 fn floods_in(jobs: FairQueue<Text>, flood_size: Int) -> List<(Text, Size, Used)> {
   jobs.report(flood_size).floods.map(flood => (flood.name, flood.waiting, flood.used))
 }
 
-// A step starts one request, and finishes it in 10 ms.
-fn take_steps(edit jobs: FairQueue<Text>, count: Int) {
-  for _ in 0..count {
-    started = jobs.dispatch() else panic("nothing could start")
-    jobs.finish(started.ticket, 10ms)
-  }
-}
-
 // A slow request puts one of Ann's queues far ahead, while n1 keeps six others busy. Returns the
 // tickets of her 12 requests.
-fn submit_behind_slow_request(edit jobs: FairQueue<Text>) -> List<Ticket> {
-  slow = jobs.submit("n28", "slow", 10ms)
-  expect jobs.dispatch()?.ticket == slow
-  anns = List.filled_by(12, n => jobs.submit("ann", "ann {n + 1}", 10ms))
-  for n in 1..=50 { _ = jobs.submit("n1", "n1 {n}", 10ms) }
-  jobs.finish(slow, 10s)
+fn submit_behind_slow_request(edit driver: Driver) -> List<Ticket> {
+  slow = driver.jobs.submit("n28", "slow", 10ms)
+  expect driver.jobs.dispatch()?.ticket == slow
+  anns = List.filled_by(12, n => driver.jobs.submit("ann", "ann {n + 1}", 10ms))
+  for n in 1..=50 { _ = driver.jobs.submit("n1", "n1 {n}", 10ms) }
+  driver.jobs.finish(slow, 10s)
   anns
 }
 
 test "a stalled neighbor can be told from a flood that's being served" {
-  var jobs = FairQueue<Text>.new(Limits { concurrency: 1, caller_concurrency: 1 }, "secret")
-  anns = submit_behind_slow_request(edit jobs)
-  take_steps(edit jobs, 30)
-  expect floods_in(jobs, 5) == [("n1", 25, 250_000), ("ann", 7, 50_000)]
-  floods = jobs.report(flood_size: 5).floods
+  var driver = Driver(Limits { concurrency: 1, caller_concurrency: 1 })
+  anns = submit_behind_slow_request(edit driver)
+  _ = driver.serve(30, _ => 10ms)
+  expect floods_in(driver.jobs, 5) == [("n1", 25, 250_000), ("ann", 7, 50_000)]
+  floods = driver.jobs.report(flood_size: 5).floods
   expect "{floods[0]}".contains("used: 250000,") and "{floods[1]}".contains("used: 50000,")
-  take_steps(edit jobs, 10)
-  expect floods_in(jobs, 5) == [("n1", 15, 350_000), ("ann", 7, 50_000)]
+  _ = driver.serve(10, _ => 10ms)
+  expect floods_in(driver.jobs, 5) == [("n1", 15, 350_000), ("ann", 7, 50_000)]
 
-  expect jobs.cancel(anns[5]) == "ann 6"
-  expect jobs.dispatch()?.request == "ann 7"
+  expect driver.jobs.cancel(anns[5]) == "ann 6"
+  expect driver.jobs.dispatch()?.request == "ann 7"
 }
 
 test "with a limit of 2, only the neighbor's requests in the shared queue have to wait" {
-  var jobs = FairQueue<Text>.new(Limits { concurrency: 2, caller_concurrency: 2 }, "secret")
-  anns = submit_behind_slow_request(edit jobs)
-  take_steps(edit jobs, 30)
-  expect floods_in(jobs, 1) == [("n1", 30, 200_000), ("ann", 2, 100_000)]
-  expect jobs.usage(anns[5].queue).waiting == 2 and jobs.hand_of("n28").has(anns[5].queue)
+  var driver = Driver(Limits { concurrency: 2, caller_concurrency: 2 })
+  anns = submit_behind_slow_request(edit driver)
+  _ = driver.serve(30, _ => 10ms)
+  expect floods_in(driver.jobs, 1) == [("n1", 30, 200_000), ("ann", 2, 100_000)]
+  expect driver.jobs.usage(anns[5].queue).waiting == 2
+    and driver.jobs.hand_of("n28").has(anns[5].queue)
 }
 
 test "a flood's work is what its own requests reported, until it's next idle" {

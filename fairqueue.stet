@@ -530,7 +530,7 @@ pub fn FairQueue.report(self, flood_size: Count, others: [Text] = []) -> Report 
     }
   }
 
-  Report { ..floods.report(callers, flood_size), refused: @refused }
+  Report { ..floods.assemble(callers, flood_size), refused: @refused }
 }
 
 // Counts the waiting requests of each caller that has any request here, or is named in `others`.

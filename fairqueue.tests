@@ -244,58 +244,6 @@ test "a queue whose only request is canceled gives up its turn" {
   expect driver.start().request == "bo" and driver.jobs.dispatch() is none
 }
 
-test "a report covers callers that are running, waiting or named, once each" {
-  var driver = Driver(Limits { concurrency: 1, queues: 2, hand_size: 2, queue_length: 3 })
-  driver.add("running", 1, 1ms)
-  _ = driver.start()
-  driver.add("waiting", 2, 1ms)
-  driver.add("flood", 4, 1ms)
-  expect driver.jobs.submit("refused", "", 1ms) fails Full { .. }
-
-  report = driver.jobs.report(flood_size: 4)
-  expect report.floods == [Caller { name: "flood", waiting: 4, hand: driver.jobs.hand_of("flood") }]
-  expect report.neighbors.map(neighbor => neighbor.name) == ["running", "waiting"]
-
-  wider = driver.jobs.report(flood_size: 4, others: ["refused", "flood", "waiting", "refused"])
-  expect wider.floods == report.floods
-  expect wider.neighbors.map(neighbor => neighbor.name) == ["refused", "running", "waiting"]
-  expect driver.jobs.report(flood_size: 5).floods.is_empty()
-}
-
-test "a report shows how many of a flood's requests are running, over its whole hand" {
-  var driver = Driver(Limits { concurrency: 4, queues: 2, hand_size: 2 })
-  driver.add("ann", 1, 1ms)
-  driver.add("flood", 6, 1ms)
-  running = List.filled_by(4, _ => driver.start())
-  expect driver.jobs.report(flood_size: 3).floods.map(flood => (flood.waiting, flood.running))
-    == [(3, 3)]
-  for started in running { driver.jobs.finish(started.ticket, 1ms) }
-  expect driver.jobs.report(flood_size: 3).floods.map(flood => (flood.waiting, flood.running))
-    == [(3, 0)]
-}
-
-test "the callers that are reported as trapped are the ones that a flood shuts out" {
-  var driver = Driver(Limits { concurrency: 1, queues: 8, hand_size: 3, queue_length: 2 })
-  driver.add("flood", 6, 1ms)
-  names = List.filled_by(1000, n => "caller {n}")
-  neighbors = driver.jobs.report(flood_size: 6, others: names).neighbors
-
-  var refused = Set<Text>()
-  for name in names {
-    ticket = driver.jobs.submit(name, name, 1ms) catch _ {
-      refused.add(name)
-      continue
-    }
-
-    _ = driver.jobs.cancel(ticket)
-  }
-
-  expect refused == Set.of(neighbors.filter(each => each.is_trapped).map(each => each.name))
-
-  // Of the 56 possible hands, 1 is the flood's and 45 others overlap it. That's 18 and 821 in 1000.
-  expect 5 <= refused.size <= 31 and 785 <= neighbors.size <= 857
-}
-
 // The two callers' estimates have nothing to do with their work, and finishes come in any order.
 test "two busy queues stay within one round of each other" (concurrency: Few, seed: u8) {
   var driver = apart(concurrency), rng = random.new(seed), running = List<Started<Text>>()

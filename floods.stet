@@ -78,7 +78,7 @@ fn quote(name: Str) -> Text {
   quoted
 }
 
-pub fn report(callers: [Caller], flood_size: Int) -> Report {
+pub fn assemble(callers: [Caller], flood_size: Int) -> Report {
   claim is_permutation(result.floods, callers.filter(caller => caller.waiting >= flood_size))
   claim is_permutation(result.neighbors, neighbors_among(callers, flood_size, result.floods))
   claim result.is_in_order()

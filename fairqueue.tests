@@ -1,6 +1,21 @@
 import random
 import sim
-import ./test/support/helpers { Driver, Few, panics }
+import ./test/support/helpers { Driver, Few, one_queue, panics }
+
+fn limits_of(concurrency: Int, queues: Int, hand_size: Int, queue_length: Int) -> Limits {
+  Limits { concurrency, queues, hand_size, queue_length }
+}
+
+test "each limit is at least 1, and a hand is no larger than the number of queues" {
+  sim.allow_panics(5)
+  expect panics(() => limits_of(concurrency: 0, queues: 1, hand_size: 1, queue_length: 1))
+  expect panics(() => limits_of(concurrency: 1, queues: 0, hand_size: 1, queue_length: 1))
+  expect panics(() => limits_of(concurrency: 1, queues: 1, hand_size: 0, queue_length: 1))
+  expect panics(() => limits_of(concurrency: 1, queues: 1, hand_size: 1, queue_length: 0))
+  expect panics(() => limits_of(concurrency: 1, queues: 4, hand_size: 5, queue_length: 1))
+  expect not panics(() => limits_of(concurrency: 1, queues: 4, hand_size: 4, queue_length: 1))
+  expect not panics(() => limits_of(concurrency: 1, queues: 1, hand_size: 1, queue_length: 1))
+}
 
 test "a flood fills its own hand, and is then refused" {
   var jobs = Driver(Limits { concurrency: 1, queues: 16, hand_size: 3, queue_length: 2 }).jobs
@@ -75,6 +90,20 @@ test "a request can't be finished before it starts, or twice" {
   driver.jobs.finish(ticket, 5ms)
   expect driver.jobs.finish(ticket, 5ms) fails NotRunning {}
   expect driver.jobs.usage(ticket.queue).charged == 5000
+}
+
+test "another FairQueue's ticket, for a queue that this one lacks, changes nothing" {
+  var other = Driver(Limits { concurrency: 2 })
+  ticket = other.jobs.submit("ann", "elsewhere", 10ms)
+  expect ticket.queue == 25
+
+  var driver = Driver(Limits { ..one_queue, concurrency: 2 })
+  driver.submit("A1 A2")
+  expect driver.start().request == "A1"
+  expect driver.jobs.finish(ticket, 10ms) fails NotRunning {}
+  expect driver.jobs.cancel(ticket) is none
+  expect driver.jobs.waiting_count() == 1 and driver.jobs.running_count() == 1
+  expect driver.jobs.usage(0) == Usage { waiting: 1, used: 0, charged: 10_000 }
 }
 
 test "charges stay exact beyond the longest Duration" {

@@ -85,3 +85,23 @@ test "each job runs once, however many cores send jobs and however many serve th
   expect run.size >= count * 3 - Log.line.calls.size
   expect Jobs.waiting_count() == 0 and Jobs.running_count() == 0
 }
+
+// A job's cost in milliseconds is its number.
+fn record_unless_first(job: Job) {
+  if job.cost == 1ms { panic("job 1 is broken") }
+  Seen.add_run("job {job.cost.ms()}")
+}
+
+test "a job that panics gives up its place, and the rest still run in order"
+    with Jobs = FairQueue<Job>.new(Limits { concurrency: 1, queues: 1, hand_size: 1 }, "secret"),
+      Seen = Ledger {} {
+  sim.allow_panics(1)
+  for number in 1..=3 {
+    send("ann", Job { caller: "ann", cost: number * 1ms, sent: Clock.monotonic() }, estimate: 10ms)
+    Seen.add_sent("ann")
+  }
+
+  tasks.cancel_when(() => wait_until_served(3), () => serve(record_unless_first))
+  expect Seen.snapshot().run == ["job 2", "job 3"] and Log.line.calls.size == 1
+  expect Jobs.waiting_count() == 0 and Jobs.running_count() == 0
+}

@@ -31,6 +31,16 @@ test "without the limit, a flood can take every place" {
   expect driver.drain() == "A1 A2 A3 A4"
 }
 
+test "two floods can fill the places between them" {
+  var driver = Driver(with_limit(2))
+  driver.submit("A1 A2 A3 B1 B2 B3 C1")
+  expect driver.drain() == "A1 A2 B1 B2"
+  for (finished, next) in [("A1", "A3"), ("B1", "B3"), ("A2", "C1")] {
+    driver.finish(finished)
+    expect driver.drain() == next
+  }
+}
+
 test "the limit is from 1 to the concurrency" {
   sim.allow_panics(3)
   expect [-1, 0, 5].all(limit => panics(() => with_limit(limit)))

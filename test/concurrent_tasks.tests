@@ -1,7 +1,7 @@
-import fairqueue { FairQueue, Limits, NotRunning }
+import fairqueue { FairQueue, Limits, NotRunning, Usage }
 import sim
 import tasks
-import ./support/helpers { panics }
+import ./support/helpers { one_queue, panics }
 
 shared port Jobs = FairQueue<Int>
 shared port Outcomes = Ledger { add, add_refused, begin_work, end_work, snapshot }
@@ -125,6 +125,22 @@ test "a queue number that's out of range stops only the call that gave it"
   ticket = Jobs.submit("ann", 0, 1ms)
   expect panics(() => Jobs.usage(limits.queues))
   expect Jobs.usage(ticket.queue).waiting == 1
+}
+
+test "a negative estimate or duration stops only the call that gave it, and changes nothing"
+    with Jobs = FairQueue<Int>.new(Limits { ..one_queue, concurrency: 2 }, "secret") {
+  sim.allow_panics(2)
+  ticket = Jobs.submit("A", 1, 10ms)
+  expect Jobs.dispatch()?.ticket == ticket
+
+  negative = 0s - 1us
+  expect panics(() => Jobs.submit("A", 2, negative))
+  expect panics(() => Jobs.finish(ticket, negative))
+  expect Jobs.usage(0) == Usage { waiting: 0, used: 0, charged: 10_000 }
+  expect Jobs.running_count() == 1 and Jobs.report(flood_size: 1, others: []).refused == 0
+
+  Jobs.finish(ticket, 0s)
+  expect Jobs.usage(0).charged == 0
 }
 
 test "when tasks finish at the same time, each request's work counts for its own caller"

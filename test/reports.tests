@@ -3,7 +3,7 @@
 import json
 import ../fairqueue { Caller, FairQueue, Full, Limits, Neighbor, NotRunning, Report, Ticket, Used }
 import ../floods { assemble }
-import ./support/helpers { Driver, room_for_3 }
+import ./support/helpers { Driver, one_queue, room_for_3 }
 
 // Who is listed.
 
@@ -87,6 +87,33 @@ test "the callers that are reported as trapped are the ones that a flood shuts o
 
   // Of the 56 possible hands, 1 is the flood's and 45 others overlap it. That's 18 and 821 in 1000.
   expect 5 <= refused.size <= 31 and 785 <= neighbors.size <= 857
+}
+
+test "names that look alike but have different bytes are different callers" {
+  (composed, decomposed) = ("\u{e9}", "e\u{301}")
+  var driver = Driver(Limits { ..one_queue, caller_concurrency: 1 })
+  driver.add(composed, 2, 10ms)
+  driver.add(decomposed, 2, 10ms)
+  expect driver.drain() == "{composed} {decomposed}"
+  expect driver.jobs.report(flood_size: 1).floods == [
+    flood(decomposed, waiting: 1, running: 1, refused: 0),
+    flood(composed, waiting: 1, running: 1, refused: 0),
+  ]
+}
+
+test "too high a flood size misses the floods that found some of their queues full" {
+  var jobs = FairQueue<Int>.new(Limits { concurrency: 8 }, "secret")
+  for number in 0..20 {
+    for n in 0..300 {
+      _ = jobs.submit("f{number}", n, 10ms) catch _ {}
+    }
+  }
+
+  expect jobs.report(flood_size: 200).floods.size == 13
+  found = jobs.report(flood_size: 50)
+  expect found.refused == 2100 and found.floods.size == 20
+  last = found.floods[19]
+  expect (last.name, last.waiting, last.refused) == ("f7", 100, 200)
 }
 
 // Refusals.
@@ -397,4 +424,15 @@ test "a flood's work is an exact number in JSON, however large it is" (high: u32
   flood = Caller { name: "A", waiting: 1, used, hand: [0] }
   expect json.encode(flood).contains("\"used\":{used},")
   expect json.decode<Caller>(json.encode(flood)).used == used
+}
+
+fn decode_work(used: Str) -> Used {
+  text = `{"name":"A","waiting":1,"running":0,"refused":0,"used":X,"hand":[0]}`
+  json.decode<Caller>(text.replace("X", used)).used
+}
+
+test "a flood's work is decoded only if it's a whole number that fits, and isn't negative" {
+  expect decode_work("0") == 0
+  expect decode_work("170141183460469231731687303715884105727") == i128.max_value()
+  expect decode_work(each("-1", "1.5", "170141183460469231731687303715884105728")) fails _
 }

@@ -4,8 +4,8 @@
 // work, and each skip raises it to some level. A request's work isn't known until it finishes, and
 // by then the queue may have skipped again. So each running request keeps the place that its work
 // counts from, and no estimate goes into anything that outlasts its request.
-import ./fairqueue { Micros, Work, plus }
 import ./peak { Peak }
+import ./units { Micros, Work, plus }
 
 pub data Running { serial: Int, caller: Text, estimate: Work }
 

@@ -17,6 +17,8 @@ import ./hand
 import ./holds { Event, Holds }
 import ./tallies { Tallies }
 import ./turns { Turn, Turns }
+import ./units { excess, plus, total_is_too_large }
+import ./unreachable { unreachable }
 
 part held, shares
 
@@ -24,13 +26,11 @@ pub type Report = floods.Report
 pub type Caller = floods.Caller
 pub type Neighbor = floods.Neighbor
 pub type Used = floods.Used
+
+// These three are declared here, and not as aliases, for a reason that units.stet gives.
 pub type Count = Size where it >= 1
-
-// How long a request is expected to take, or did take.
-pub type Work = Duration where it >= 0s
-
-// A total of Work, in microseconds. A Duration would stop counting once it was large enough.
-pub type Micros = i128
+pub type Work = Duration where it >= 0s  // How long a request is expected to take, or did take.
+pub type Micros = i128                   // A total of Work, in microseconds.
 
 pub data Limits {
   concurrency: Count,  // How many requests may run at once.
@@ -824,23 +824,6 @@ fn Queue.turn(self, number: Size) -> Turn? {
   } else {
     none
   }
-}
-
-internal fn plus(a: Micros, b: Micros) -> Micros { a.checked_add(b) else total_is_too_large() }
-
-fn excess(a: Micros, b: Micros) -> Micros {
-  if a <= b { 0 } else { a.checked_sub(b) else total_is_too_large() }
-}
-
-// It would take some 2^66 requests of the longest Duration to get here.
-fn total_is_too_large() -> never { panic("a total of work doesn't fit in 128 bits") }
-
-// Marks a case that the claims rule out. Nothing meets `false`, so each call is proved never to be
-// made. A plain index or subtraction would leave a guard, which an importer's release refuses.
-internal fn unreachable() -> never {
-  proved require false
-
-  panic("a FairQueue's records disagree")
 }
 
 // The claims above are written in terms of these definitions, which are never compiled.

@@ -1,6 +1,8 @@
 // Works out which callers are flooding, and who shares their queues.
 import format
 import json { Json }
+
+// No other module imports it back. units.stet says why this one does.
 import ./fairqueue { Micros }
 
 // A caller's total of work. It's a type of its own because JSON puts a plain Micros in quotes.

@@ -2,8 +2,9 @@
 //
 // Whether a request is held follows from its caller's record, so nothing has to be marked on the
 // requests themselves, and holding or releasing a large backlog takes no longer than a small one.
-import ./fairqueue { Count, unreachable }
 import ./peak { Peak }
+import ./units { Count }
+import ./unreachable { unreachable }
 
 // What happened to a request. The numbers are its queue and its serial.
 pub type Event = submit(Size, Int) | start(Size, Int) | cancel(Size, Int) | finish

@@ -1,7 +1,9 @@
 // Counts each caller's refusals and work, while it has a request that's waiting or running.
 //
 // Those requests are counted too, so that a refusal never has to search the queues for its caller.
-import ./fairqueue { Used, Work, unreachable }
+import ./floods { Used }
+import ./units { Work }
+import ./unreachable { unreachable }
 
 type Tally { requests: Size = 0, refused: Size = 0, used: Used = 0 }
 

@@ -820,7 +820,7 @@ fn Queue.usage(self) -> Usage {
 
 fn Queue.turn(self, number: Size) -> Turn? {
   if @is_ready {
-    Turn { queue: number, work: @account.position, since: @since }
+    Turn { queue: number, position: @account.position, since: @since }
   } else {
     none
   }
@@ -927,7 +927,11 @@ spec fn FairQueue.is_level_after(self, before: FairQueue<T>) -> Bool {
 }
 
 spec fn Queue.is_placed_at(self, turn: Turn?) -> Bool {
-  if turn is some(place) { @is_ready and place.work == @account.position } else { not @is_ready }
+  if turn is some(place) {
+    @is_ready and place.position == @account.position
+  } else {
+    not @is_ready
+  }
 }
 
 spec fn FairQueue.exact_load(self, queue: Int) -> Int {

@@ -1,8 +1,9 @@
 // Keeps track of whose turn is next, among a fixed set of queues.
+import ./units { Micros }
 
-// A queue's place in line. The one with the least work goes first, and of those, the one that has
-// waited since the earliest event.
-pub data Turn { queue: Size, work: i128, since: Int }
+// A queue's place in line. The one with the lowest position goes first, and of those, the one that
+// has waited since the earliest event.
+pub data Turn { queue: Size, position: Micros, since: Int }
 
 // This is a tournament. The second half of `nodes` has each queue's turn, or none if it isn't in
 // line. Any other node i has the winner of nodes 2i and 2i + 1, and node 0 is unused.
@@ -26,7 +27,7 @@ pub fn Turns.first(self) -> Size? {
   claim if result is some(queue) { queue < @size and @turn_of(queue) is not none }
   claim every other in 0..@size {
     if @turn_of(other) is some(theirs) {
-      result is some(queue) and @turn_of(queue) is some(ours) and ours.work <= theirs.work
+      result is some(queue) and @turn_of(queue) is some(ours) and ours.position <= theirs.position
     }
   }
 
@@ -57,7 +58,7 @@ pub fn Turns.set(edit self, queue: Size, turn: Turn?) {
 fn winner(left: Turn?, right: Turn?) -> Turn? {
   a = left else return right
   b = right else return left
-  if (a.work, a.since) <= (b.work, b.since) { left } else { right }
+  if (a.position, a.since) <= (b.position, b.since) { left } else { right }
 }
 
 pub spec fn Turns.turn_of(self, queue: Int) -> Turn? {
@@ -69,7 +70,7 @@ spec fn is_decided(nodes: [Turn?], i: Int) -> Bool {
 }
 
 spec fn is_no_later(a: Turn?, b: Turn?) -> Bool {
-  if b is some(theirs) { a is some(ours) and ours.work <= theirs.work } else { true }
+  if b is some(theirs) { a is some(ours) and ours.position <= theirs.position } else { true }
 }
 
 proof fn root_wins(turns: Turns, i: Int) {

@@ -120,10 +120,10 @@ A queue's *position* is its charge plus any turns that it has skipped, and the *
 - **A caller's work.** Finishing a request adds exactly the reported work to its own caller's, once, and nothing to another's. Nothing else changes that, except that it returns to 0 when the caller's last request ends.
 - **Charges.** A queue's charge is always the work reported for its finished requests, plus the estimates of those that are running. Finishing a request adds exactly the reported work to its own queue, once, and nothing to any other.
 - **Limits.** No more than `concurrency` requests run, no caller runs more than `caller_concurrency`, and no more than `queue_length` wait in a queue. `dispatch` returns none exactly when `concurrency` are running or nothing is waiting that isn't held.
-- **Held requests.** A held request never starts. A caller's oldest waiting request is held only while that caller has something running, and once that request is released, it's never held again ([held.stet](held.stet), [holds.stet](holds.stet)).
+- **Held requests.** A held request never starts. A caller's oldest waiting request is held only while that caller has something running, and once that request is released, it's never held again ([proofs/caller_limit.stet](proofs/caller_limit.stet), [holds.stet](holds.stet)).
 - **Requests.** An accepted request stays in its queue until it's started or canceled, and only one of those happens, once. A FairQueue never issues the same ticket twice.
 - **Turns.** Of the queues with a request that isn't held, the one with the lowest position starts its oldest such request. A queue skips turns only as NOTES.md says, and an estimate counts in its position only until that request finishes. The level never goes back, and never rises past a queue with a request that isn't held. Once nothing is waiting or running, no queue is ahead of the level.
-- **No starving.** For as long as a queue has a request that isn't held, no other queue finishes more than four rounds of work beyond what that one finishes, whatever calls are made ([shares.stet](shares.stet)). A round is `concurrency` times the longest estimate or duration that has ever been given, and each request counts for at least a microsecond. So one very long request loosens this bound for good. It limits work and not time, so it's for you to keep dispatching and finishing.
+- **No starving.** For as long as a queue has a request that isn't held, no other queue finishes more than four rounds of work beyond what that one finishes, whatever calls are made ([proofs/no_starving.stet](proofs/no_starving.stet)). A round is `concurrency` times the longest estimate or duration that has ever been given, and each request counts for at least a microsecond. So one very long request loosens this bound for good. It limits work and not time, so it's for you to keep dispatching and finishing.
 - **Space.** No more than `queues * queue_length + concurrency` requests are kept, and nothing is kept of a caller with nothing waiting or running. This limits requests and callers, and not bytes. A name can be of any length, and how much memory they take is only tested.
 - **Reports.** The floods are exactly the callers with at least `flood_size` requests waiting. The neighbors are exactly the other callers that share a queue with a flood, among those that have a request waiting or running or are named in `others`. Each is listed once, in the order that NOTES.md gives. Its queues, its counts and whether it's trapped are right, with refusals and a flood's work counted as above.
 - **Indexes.** No order of calls makes an index go out of range.

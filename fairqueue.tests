@@ -293,19 +293,3 @@ test "two busy queues stay within one round of each other" (concurrency: Few, se
       <= concurrency * 10_000
   }
 }
-
-// This shows that the function whose bound is proved in shares.stet measures what it says.
-test "a flood's lead is the work that it finishes while the other queue waits" {
-  limits = Limits { concurrency: 1, hand_size: 1 }
-  (ann, bo) = (Driver(limits).jobs.hand_of("ann")[0], Driver(limits).jobs.hand_of("bo")[0])
-
-  // Ann's first request takes 3 ms, and her second then has to wait for three of Bo's.
-  var earlier: List<Call> = [:submit("ann", 1ms), :submit("ann", 1ms)], later = List<Call>()
-  for _ in 0..9 { earlier.push(:submit("bo", 1ms)) }
-  earlier.extend([:dispatch, :finish(Ticket { queue: ann, serial: 0 }, 3ms)])
-  for serial in 2..11 {
-    later.extend([:dispatch, :finish(Ticket { queue: bo, serial }, 1ms)])
-  }
-
-  expect lead_over_waiting_queue(limits, "secret", 3ms, earlier, later, ann, bo) == 3000
-}

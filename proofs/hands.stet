@@ -1,21 +1,20 @@
-// Laws about several calls. This file is only here for its proofs, and users can't import it.
-import ./fairqueue { FairQueue, Limits, Work }
-import ./hand
+// Proves the laws about hands that take several calls to state.
+part of fairqueue
 
 // A hand is dealt from the secret that was given, the limits and the name, and from nothing else.
-pub proof fn deals_from_its_secret(limits: Limits, secret: [u8], caller: Str) {
+internal proof fn deals_from_its_secret(limits: Limits, secret: [u8], caller: Str) {
   claim FairQueue<Int>.new(limits, secret).hand_of(caller)
     == hand.deal(hand.key_from(secret), caller, limits.queues, limits.hand_size)
 }
 
 // Every method keeps `deals_like`, so nothing that happens later changes a hand.
-pub proof fn deals_the_same_hands(jobs: FairQueue<Int>, later: FairQueue<Int>, caller: Str) {
+internal proof fn deals_the_same_hands(jobs: FairQueue<Int>, later: FairQueue<Int>, caller: Str) {
   require later.deals_like(jobs)
   claim later.hand_of(caller) == jobs.hand_of(caller)
 }
 
 // However much a flood sends, it can't shut out a caller that has room in a queue of its own.
-pub fn accepts_after_flood(
+internal fn accepts_after_flood(
   edit jobs: FairQueue<Int>,
   flooder: Str,
   flood: [Work],

@@ -1,12 +1,12 @@
-// Proves that no queue is starved, whatever calls are made. Nothing here runs in a user's program.
+// Proves that no queue is starved, whatever calls are made.
 part of fairqueue
 
 // Anything that a user can do to change a FairQueue. A new method that edits one needs a case here.
 internal type Call = submit(Text, Work) | dispatch | finish(Ticket, Work) | cancel(Ticket)
 
 // Makes the `earlier` calls on a new FairQueue, and then the `later` ones for as long as the queue
-// `mine` is ready, which held.stet proves to mean that it has a request that isn't held. Returns
-// how much more work `other` finished in that time.
+// `mine` is ready, which caller_limit.stet proves to mean that it has a request that isn't held.
+// Returns how much more work `other` finished in that time.
 //
 // A round is `concurrency` requests of the longest kind. The bound doesn't depend on how many calls
 // there are, and each request counts for at least a microsecond, so `mine` always gets its turn.
@@ -230,8 +230,8 @@ proof fn within_a_round(jobs: FairQueue<Int>, queue: Int, longest: Work) {
   require 0 <= queue < jobs.queues.size and jobs.has_estimates_within(longest)
   claim is_within_a_round(jobs.queues[queue].account, jobs.limits, longest)
 
-  held = jobs.queues[queue].account
-  ends_within(held.running, held.bases, longest, paid(held, longest))
+  kept = jobs.queues[queue].account
+  ends_within(kept.running, kept.bases, longest, paid(kept, longest))
 }
 
 proof fn ends_within(running: [Running], bases: [Micros], longest: Work, start: Int) {

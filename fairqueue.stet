@@ -12,10 +12,10 @@ pub module
 must only panic explicitly
 
 import ./account { Account, Running }
+import ./callers { Callers }
 import ./floods
 import ./hand
-import ./holds { Event, Holds }
-import ./tallies { Tallies }
+import ./holds { Holds }
 import ./turns { Turn, Turns }
 import ./units { excess, plus, total_is_too_large }
 import ./unreachable { unreachable }
@@ -91,28 +91,29 @@ pub port type FairQueue<T: Owned> {
   pub readonly limits: Limits,
   key: hand.HashKey,
   queues: List<Queue<T>>,
-  turns: Turns,   // Has just the queues that are ready.
-  holds: Holds?,  // This is none if there's no limit on each caller.
+  turns: Turns,  // Has just the queues that are ready.
+  callers: Callers,
   running: Size = 0,
   waiting: Size = 0,
   level: Micros = 0,     // The position that the turns have reached. It never goes back.
   furthest: Micros = 0,  // The highest settled position that any queue has had after a finish.
   events: Int = 0,       // Counts the requests accepted and the requests started.
-  refused: Size = 0,     // Counts the requests refused, even those that `tallies` leaves out.
-  tallies: Tallies = Tallies.new(),
+  refused: Size = 0,     // Counts the requests refused, even those that `callers` leaves out.
 } where queues.size == limits.queues and turns.size == limits.queues
   claim @running <= @limits.concurrency
   claim @running == @queues.sum(queue => queue.account.running.size)
   claim every queue in @queues { queue.waiting.size <= @limits.queue_length }
   claim @waiting == @queues.sum(queue => queue.waiting.size)
   claim every number, queue in @queues { queue.is_placed_at(@turns.turn_of(number)) }
-  claim every number, queue in @queues { queue.is_ready == queue.should_be_ready(number, @holds) }
+  claim every number, queue in @queues {
+    queue.is_ready == queue.should_be_ready(number, @callers.holds)
+  }
 
   // `holds` knows of just the requests that are here. proofs/caller_limit.stet builds on that.
-  claim @holds?.limit == @limits.caller_concurrency
-  claim if @holds is some(holds) { holds.size() == @queues.size }
-  claim if @holds is some(holds) { has_same_waiting(holds, @queues) }
-  claim if @holds is some(holds) {
+  claim @callers.holds?.limit == @limits.caller_concurrency
+  claim if @callers.holds is some(holds) { holds.size() == @queues.size }
+  claim if @callers.holds is some(holds) { has_same_waiting(holds, @queues) }
+  claim if @callers.holds is some(holds) {
     every name: Text { holds.running_from(name) == @running_from(name) }
   }
 
@@ -134,14 +135,13 @@ pub port type FairQueue<T: Owned> {
       ..old self,
       queues: @queues,
       turns: @turns,
-      holds: @holds,
+      callers: @callers,
       running: @running,
       waiting: @waiting,
       level: @level,
       furthest: @furthest,
       events: @events,
       refused: @refused,
-      tallies: @tallies,
     }) and every number, queue in @queues { queue.has_nothing_new((old @queues)[number]) }
   }
 
@@ -153,22 +153,22 @@ pub port type FairQueue<T: Owned> {
   }
 
   // `tallies` knows of just the requests that are here.
-  claim every name: Text { @tallies.requests_of(name) == @requests_from(name) }
+  claim every name: Text { @callers.tallies.requests_of(name) == @requests_from(name) }
 
   // Nothing but a submit changes the total of refusals, or the count of a caller that's still here.
   claim every pub method except [submit] { @refused == old @refused }
   claim every pub method except [submit] {
     every name: Text {
-      @tallies.refusals_of(name)
-        == if @requests_from(name) > 0 { (old @tallies).refusals_of(name) } else { 0 }
+      @callers.tallies.refusals_of(name)
+        == if @requests_from(name) > 0 { (old @callers.tallies).refusals_of(name) } else { 0 }
     }
   }
 
   // Nothing but a finish changes the work of a caller that's still here.
   claim every pub method except [finish] {
     every name: Text {
-      @tallies.used_by(name)
-        == if @requests_from(name) > 0 { (old @tallies).used_by(name) } else { 0 }
+      @callers.tallies.used_by(name)
+        == if @requests_from(name) > 0 { (old @callers.tallies).used_by(name) } else { 0 }
     }
   }
 
@@ -186,7 +186,7 @@ pub port type FairQueue<T: Owned> {
   // held, they start in that order too.
   claim every queue in @queues { queue.is_in_order() and queue.is_all_before(@events) }
   claim every queue in @queues { queue.has_started_once(@events) }
-  claim if @holds is none {
+  claim if @callers.holds is none {
     every queue in @queues { queue.has_started_in_order(@events) }
   }
 
@@ -203,8 +203,8 @@ pub fn FairQueue.new(limits: Limits, secret: [u8]) -> FairQueue<T> {
   }
 
   queues = List.filled_by(limits.queues, _ => Queue<T> {})
-  holds = limits.caller_concurrency.map(limit => Holds.new(limit, limits.queues))
-  FairQueue { limits, key: hand.key_from(secret), queues, turns: Turns.new(limits.queues), holds }
+  callers = Callers.new(limits.caller_concurrency, limits.queues)
+  FairQueue { limits, key: hand.key_from(secret), queues, turns: Turns.new(limits.queues), callers }
 }
 
 // Returns the numbers of the queues that this caller's requests may join.
@@ -223,14 +223,15 @@ pub fn FairQueue.submit(edit self, caller: Str, take request: T, estimate: Work)
 
   claim fails == every queue in dealt { before.is_full(queue) }
   claim if fails {
-    identical(self, FairQueue { ..before, refused: @refused, tallies: @tallies })
+    identical(self, FairQueue { ..before, refused: @refused, callers: @callers })
+      and identical(@callers.holds, before.callers.holds)
   }
 
   // A refusal counts once in the total, and for nobody but its caller.
   claim @refused == before.refused + if fails { 1 } else { 0 }
   claim every name: Text {
-    @tallies.refusals_of(name)
-      == before.tallies.refusals_of(name)
+    @callers.tallies.refusals_of(name)
+      == before.callers.tallies.refusals_of(name)
         + if fails and name == caller and before.requests_from(name) > 0 { 1 } else { 0 }
   }
 
@@ -266,22 +267,24 @@ pub fn FairQueue.submit(edit self, caller: Str, take request: T, estimate: Work)
 
   chosen = @lightest_with_room(@hand_of(caller)) else {
     @refused += 1
-    @tallies.add_refusal(caller)
+    @callers.add_refusal(caller)
     fail Full { request }
   }
 
   ticket = Ticket { queue: chosen, serial: @events }
   @events += 1
   @waiting += 1
-  @tallies.add_request(caller)
 
   edit queue = @queues[chosen]
   queue.push(Waiting { serial: ticket.serial, caller, estimate, request })
   if queue.waiting.size == 1 { queue.since = ticket.serial }
 
   // A new request can't change whether any other is held.
-  _ = record(edit @holds, caller, :submit(chosen, ticket.serial))
-  if not queue.is_ready { queue.update_turn(chosen, edit @turns, @holds, @level) }
+  _ = @callers.record(caller, :submit(chosen, ticket.serial))
+  if not queue.is_ready {
+    queue.update_turn(chosen, edit @turns, @callers.holds, @level)
+  }
+
   ticket
 }
 
@@ -329,7 +332,7 @@ pub fn FairQueue.dispatch(edit self) -> Started<T>? {
   edit queue = @queues[chosen]
   if at >= queue.waiting.size { unreachable() }
   Waiting { serial, caller, estimate, request } = queue.remove(at)
-  changed = record(edit @holds, caller, :start(chosen, serial))
+  changed = @callers.record(caller, :start(chosen, serial))
   spec starter = caller
 
   // Estimates are left out of the level. If one were too high, a newcomer would be put behind work
@@ -352,7 +355,7 @@ pub fn FairQueue.dispatch(edit self) -> Started<T>? {
       == before.running_from(name) + Int(name == starter)
   }
 
-  update_turns(edit @queues, edit @turns, @holds, @level, chosen, changed)
+  update_turns(edit @queues, edit @turns, @callers.holds, @level, chosen, changed)
   Started { ticket: Ticket { queue: chosen, serial }, request }
 }
 
@@ -377,8 +380,8 @@ pub fn FairQueue.finish(edit self, ticket: Ticket, used: Work) fails NotRunning 
     any run in before.runs(ticket.queue) {
       run.serial == ticket.serial and every name: Text {
         added = if name == run.caller { used.micros() } else { 0 }
-        @tallies.used_by(name)
-          == if @requests_from(name) > 0 { before.tallies.used_by(name) + added } else { 0 }
+        @callers.tallies.used_by(name)
+          == if @requests_from(name) > 0 { before.callers.tallies.used_by(name) + added } else { 0 }
       }
     }
   }
@@ -399,12 +402,11 @@ pub fn FairQueue.finish(edit self, ticket: Ticket, used: Work) fails NotRunning 
   proof counts_each_run(self, ticket.queue)
   edit queue = @queues.get(ticket.queue) else fail NotRunning {}
   at = queue.account.running.find_where(run => run.serial == ticket.serial) else fail NotRunning {}
-  changed = record(edit @holds, queue.account.running[at].caller, :finish)
-  @tallies.end_request(queue.account.running[at].caller, used)
+  changed = @callers.record(queue.account.running[at].caller, :finish(used))
   queue.account.finish(at, used)
   @running = Size.of(@running - 1) else unreachable()
   @furthest = max(@furthest, queue.account.settled)
-  update_turns(edit @queues, edit @turns, @holds, @level, ticket.queue, changed)
+  update_turns(edit @queues, edit @turns, @callers.holds, @level, ticket.queue, changed)
   @level_if_idle()
 }
 
@@ -431,10 +433,9 @@ pub fn FairQueue.cancel(edit self, ticket: Ticket) -> T? {
 
   edit queue = try @queues.get(ticket.queue)
   Waiting { caller, request, .. } = queue.remove(try queue.find(ticket.serial))
-  changed = record(edit @holds, caller, :cancel(ticket.queue, ticket.serial))
-  @tallies.end_request(caller, used: 0s)
+  changed = @callers.record(caller, :cancel(ticket.queue, ticket.serial))
   @waiting = Size.of(@waiting - 1) else unreachable()
-  update_turns(edit @queues, edit @turns, @holds, @level, ticket.queue, changed)
+  update_turns(edit @queues, edit @turns, @callers.holds, @level, ticket.queue, changed)
   @level_if_idle()
   request
 }
@@ -477,15 +478,16 @@ pub fn FairQueue.report(self, flood_size: Count, others: [Text] = []) -> Report 
   }
 
   claim every flood in result.floods { flood.running == @running_from(flood.name) }
-  claim every flood in result.floods { flood.refused == @tallies.refusals_of(flood.name) }
-  claim every flood in result.floods { flood.used == @tallies.used_by(flood.name) }
+  claim every flood in result.floods { flood.refused == @callers.tallies.refusals_of(flood.name) }
+  claim every flood in result.floods { flood.used == @callers.tallies.used_by(flood.name) }
   claim every name: Text {
     result.floods.any(flood => flood.name == name) == (@waiting_from(name) >= flood_size)
   }
 
   claim every neighbor in result.neighbors {
     name = neighbor.name
-    neighbor == floods.as_neighbor(name, @hand_of(name), @tallies.refusals_of(name), result.floods)
+    neighbor
+      == floods.as_neighbor(name, @hand_of(name), @callers.tallies.refusals_of(name), result.floods)
   }
 
   claim every neighbor in result.neighbors {
@@ -503,7 +505,7 @@ pub fn FairQueue.report(self, flood_size: Count, others: [Text] = []) -> Report 
   }
 
   (waiting, running) = (@count_waiting(others), @count_running())
-  tallies = @tallies.for_report(flood_size)
+  tallies = @callers.tallies.for_report(flood_size)
   callers = waiting.map((name, count) => {
     Caller {
       name,
@@ -520,8 +522,8 @@ pub fn FairQueue.report(self, flood_size: Count, others: [Text] = []) -> Report 
     @is_covered(caller.name, others)
       and caller.waiting == @waiting_from(caller.name)
       and caller.running == @running_from(caller.name)
-      and caller.refused == @tallies.refusals_of(caller.name)
-      and (caller.waiting < flood_size or caller.used == @tallies.used_by(caller.name))
+      and caller.refused == @callers.tallies.refusals_of(caller.name)
+      and (caller.waiting < flood_size or caller.used == @callers.tallies.used_by(caller.name))
       and caller.hand == @hand_of(caller.name)
   }
 
@@ -618,7 +620,7 @@ fn FairQueue.next_in(self, queue: Size) -> Size {
   require queue < @queues.size
   proved require @queues[queue].is_ready
   claim result == @oldest_not_held(queue) and result < @line(queue).size
-  claim if @holds is some(holds) {
+  claim if @callers.holds is some(holds) {
     entry = @line(queue)[result]
     holds.allows(entry.caller, :start(queue, entry.serial))
   } else {
@@ -627,7 +629,7 @@ fn FairQueue.next_in(self, queue: Size) -> Size {
 
   proof ready_unless_held(self, queue)
   proof holds_agree(self)
-  holds = @holds else return 0
+  holds = @callers.holds else return 0
   at = @queues[queue].first_not_held(holds)
   spec next = @queues[queue].waiting[at]
   prove @queues[queue].has(next.caller, next.serial)
@@ -643,13 +645,6 @@ fn FairQueue.level_if_idle(edit self) {
 
   proof even_when_idle(self)
   if @waiting == 0 and @running == 0 { @level = max(@level, @furthest) }
-}
-
-// Returns the queues in which that may have changed whether every request is held.
-fn record(edit holds: Holds?, caller: Str, event: Event) -> List<Size> {
-  proved require if holds is some(kept) { kept.allows(caller, event) }
-
-  if edit holds is some(kept) { kept.record(caller, event) } else { [] }
 }
 
 // Updates the turn of the queue that `moved`, and of any of the `others` that has become ready or

@@ -3,11 +3,12 @@
 // Whether a request is held follows from its caller's record, so nothing has to be marked on the
 // requests themselves, and holding or releasing a large backlog takes no longer than a small one.
 import ./peak { Peak }
-import ./units { Count }
+import ./units { Count, Work }
 import ./unreachable { unreachable }
 
-// What happened to a request. The numbers are its queue and its serial.
-pub type Event = submit(Size, Int) | start(Size, Int) | cancel(Size, Int) | finish
+// What happened to a request. The numbers are its queue and its serial, and the Work is what it
+// used.
+pub type Event = submit(Size, Int) | start(Size, Int) | cancel(Size, Int) | finish(Work)
 
 // The serials of one caller's requests that wait in one queue, oldest first.
 type Lane { serials: Deque<Int> = Deque(), peak: Peak = Peak.new() }
@@ -57,7 +58,7 @@ pub fn Holds.is_open(self, queue: Size) -> Bool {
 }
 
 // Returns the queues that may have opened or closed as a result.
-pub fn Holds.record(edit self, caller: Str, event: Event) -> List<Size> {
+pub fn Holds.update(edit self, caller: Str, event: Event) -> List<Size> {
   proved require @allows(caller, event)
   spec before = old self
 
@@ -101,7 +102,7 @@ pub fn Holds.record(edit self, caller: Str, event: Event) -> List<Size> {
 
   edit sender = @senders.get_or_insert(caller, Sender {})
   were_open = sender.open_queues(@limit)
-  sender.record(event, @limit)
+  sender.apply(event, @limit)
   are_open = sender.open_queues(@limit)
   if sender.is_idle() { @senders.swap_remove(caller) }
 
@@ -155,7 +156,7 @@ fn Sender.open_queues(self, limit: Count) -> List<Size> {
 
 fn Sender.is_idle(self) -> Bool { @running == 0 and @lanes.is_empty() }
 
-fn Sender.record(edit self, event: Event, limit: Count) {
+fn Sender.apply(edit self, event: Event, limit: Count) {
   proved require @allows(event, limit)
   spec before = old self
 
@@ -189,7 +190,7 @@ fn Sender.record(edit self, event: Event, limit: Count) {
       @running += 1
     }
     :cancel(queue, serial) => @remove(queue, serial)
-    :finish => @running = Size.of(@running - 1) else unreachable()
+    :finish(_) => @running = Size.of(@running - 1) else unreachable()
   }
 }
 
@@ -274,7 +275,7 @@ spec fn Sender.allows(self, event: Event, limit: Count) -> Bool {
     }
     :start(queue, serial) => @is_waiting(queue, serial) and not @holds_back(serial, limit)
     :cancel(queue, serial) => @is_waiting(queue, serial)
-    :finish => @running > 0
+    :finish(_) => @running > 0
   }
 }
 
@@ -311,14 +312,14 @@ spec fn is_rising(serials: [Int]) -> Bool {
   }
 }
 
-pub spec fn Event.starts(self) -> Int { Int(self is :start(_, _)) - Int(self is :finish) }
+pub spec fn Event.starts(self) -> Int { Int(self is :start(_, _)) - Int(self is :finish(_)) }
 
 pub spec fn Event.is_about(self, queue: Int, serial: Int) -> Bool {
   match self {
     :submit(its_queue, its_serial)
       | :start(its_queue, its_serial)
       | :cancel(its_queue, its_serial) => its_queue == queue and its_serial == serial
-    :finish => false
+    :finish(_) => false
   }
 }
 
@@ -331,7 +332,7 @@ pub spec fn Event.may_change(self, queue: Int, was_open: Bool, is_open: Bool) ->
   match self {
     :submit(joined, _) => is_open == was_open or (is_open and queue == joined)
     :start(_, _) => was_open or not is_open
-    :cancel(_, _) | :finish => true
+    :cancel(_, _) | :finish(_) => true
   }
 }
 

@@ -24,7 +24,8 @@ pub proof fn holds_the_oldest_only_while_its_caller_runs(
 proof fn holds_agree<T: Owned>(jobs: FairQueue<T>) {
   claim every name: Text {
     every serial: Int {
-      jobs.is_held(name, serial) == (jobs.holds is some(kept) and kept.holds_back(name, serial))
+      jobs.is_held(name, serial)
+        == (jobs.callers.holds is some(kept) and kept.holds_back(name, serial))
     }
   }
 }
@@ -36,7 +37,7 @@ proof fn ready_unless_held<T: Owned>(jobs: FairQueue<T>, queue: Size) {
 
   holds_agree(jobs)
   line = jobs.queues[queue]
-  if jobs.holds is some(kept) {
+  if jobs.callers.holds is some(kept) {
     holds.has_opener_means(kept, queue)
     prove every name: Text {
       every serial: Int {

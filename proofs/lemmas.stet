@@ -2,20 +2,20 @@
 part of fairqueue
 
 pub proof fn forgets_idle_callers(jobs: FairQueue<Int>, caller: Text) {
-  claim if jobs.holds is some(kept) and kept.knows(caller) {
+  claim if jobs.callers.holds is some(kept) and kept.knows(caller) {
     jobs.running_from(caller) > 0 or any queue in jobs.queues {
       any serial: Int { queue.has(caller, serial) }
     }
   }
 
-  claim jobs.tallies.knows(caller) == (jobs.requests_from(caller) > 0)
+  claim jobs.callers.tallies.knows(caller) == (jobs.requests_from(caller) > 0)
 
-  if jobs.holds is some(kept) { holds.knows_means(kept, caller) }
+  if jobs.callers.holds is some(kept) { holds.knows_means(kept, caller) }
 }
 
 proof fn counts_each_run<T: Owned>(jobs: FairQueue<T>, queue: Size) {
   claim every run in jobs.runs(queue) {
-    jobs.running_from(run.caller) > 0 and jobs.tallies.requests_of(run.caller) > 0
+    jobs.running_from(run.caller) > 0 and jobs.callers.tallies.requests_of(run.caller) > 0
   }
 }
 

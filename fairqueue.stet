@@ -15,8 +15,9 @@ import ./account { Account, Running }
 import ./callers { Callers }
 import ./floods
 import ./hand
-import ./holds { Holds }
-import ./turns { Turn, Turns }
+import ./holds
+import ./queue { Queue, Waiting, has_same_waiting, run_by, sent_by, update_turns }
+import ./turns { Turns }
 import ./units { excess, plus, total_is_too_large }
 import ./unreachable { unreachable }
 
@@ -72,18 +73,6 @@ pub data NotRunning {}
 NotRunning is Shown {
   fn text(self) -> Text { "the ticket's request isn't running" }
 }
-
-type Waiting<T: Owned> { serial: Int, caller: Text, estimate: Work, request: T }
-
-// Of the queues that are ready, the one with the lowest position goes next.
-type Queue<T: Owned> {
-  waiting: Deque<Waiting<T>> = Deque(),
-  waiting_work: Micros = 0,
-  account: Account = Account.new(),
-  since: Int = 0,          // The event at which it began to wait for its next turn.
-  is_ready: Bool = false,  // Whether it has a request that's waiting and isn't held.
-}
-  claim @waiting_work == @waiting.items().sum(entry => max(entry.estimate.micros(), 1))
 
 // One task can own this, or several can share it through a port, as in
 // `locked port Jobs = FairQueue<Job>`, or `shared` on one core. No method waits or reads a clock.
@@ -202,7 +191,7 @@ pub fn FairQueue.new(limits: Limits, secret: [u8]) -> FairQueue<T> {
     queue.account.used == 0 and queue.account.position == result.level
   }
 
-  queues = List.filled_by(limits.queues, _ => Queue<T> {})
+  queues = List.filled_by(limits.queues, _ => Queue<T>.new())
   callers = Callers.new(limits.caller_concurrency, limits.queues)
   FairQueue { limits, key: hand.key_from(secret), queues, turns: Turns.new(limits.queues), callers }
 }
@@ -461,7 +450,9 @@ pub fn FairQueue.usage(self, queue: Size) -> Usage {
   claim result.waiting == @line(queue).size and result.used == @queues[queue].account.used
   claim result.charged == result.used + @runs(queue).sum(run => run.estimate.micros())
 
-  (@queues.get(queue) else panic("the queue number is out of range")).usage()
+  found = @queues.get(queue) else panic("the queue number is out of range")
+  charged = plus(found.account.used, found.account.running_work)
+  Usage { waiting: found.waiting.size, used: found.account.used, charged }
 }
 
 // Reports the floods, which are the callers with at least `flood_size` requests waiting, and the
@@ -645,179 +636,4 @@ fn FairQueue.level_if_idle(edit self) {
 
   proof even_when_idle(self)
   if @waiting == 0 and @running == 0 { @level = max(@level, @furthest) }
-}
-
-// Updates the turn of the queue that `moved`, and of any of the `others` that has become ready or
-// stopped being so. It's inline so that it costs next to nothing when there's no limit.
-inline fn update_turns<T: Owned>(
-  edit queues: List<Queue<T>>,
-  edit turns: Turns,
-  holds: Holds?,
-  level: Micros,
-  moved: Size,
-  others: [Size],
-) {
-  proved require turns.size == queues.size and moved < queues.size
-  proved require if holds is some(kept) { kept.size() == queues.size }
-  proved require every number in others { number < queues.size }
-  proved require every number, queue in queues {
-    number == moved
-      or (queue.is_placed_at(turns.turn_of(number))
-        and (others.has(number) or queue.is_ready == queue.should_be_ready(number, holds)))
-  }
-
-  claim has_same_requests(queues, old queues) and turns.size == queues.size
-  claim every number, queue in queues {
-    queue.is_after_update((old queues)[number], level)
-      and queue.is_placed_at(turns.turn_of(number))
-      and queue.is_ready == queue.should_be_ready(number, holds)
-  }
-
-  queues[moved].update_turn(moved, edit turns, holds, level)
-  for at, other in others {
-    invariant every number, queue in queues {
-      queue.is_placed_at(turns.turn_of(number))
-        and if queue.is_ready == queue.should_be_ready(number, holds) {
-          queue.is_after_update((old queues)[number], level)
-        } else {
-          others[at..].has(number) and identical(queue, (old queues)[number])
-        }
-    }
-
-    edit queue = queues.get(other) else unreachable()
-    if queue.is_ready != queue.can_start(other, holds) {
-      queue.update_turn(other, edit turns, holds, level)
-    }
-  }
-}
-
-fn Queue.update_turn(edit self, number: Size, edit turns: Turns, holds: Holds?, level: Micros) {
-  require number < turns.size
-  proved require if holds is some(kept) { number < kept.size() }
-
-  // A queue can't save up turns while it has nothing that could start.
-  is_ready = @can_start(number, holds)
-  if is_ready and not @is_ready { @account.skip_to(level) }
-  @is_ready = is_ready
-  turns.set(number, @turn(number))
-}
-
-fn Queue.can_start(self, number: Size, holds: Holds?) -> Bool {
-  proved require if holds is some(kept) { number < kept.size() }
-
-  if holds is some(kept) { kept.is_open(number) } else { not @waiting.is_empty() }
-}
-
-fn Queue.first_not_held(self, holds: Holds) -> Size {
-  proved require @is_in_order()
-  proved require any entry in @waiting.items() { not holds.holds_back(entry.caller, entry.serial) }
-  claim result < @waiting.size
-    and not holds.holds_back(@waiting[result].caller, @waiting[result].serial)
-  claim every i in 0..result { holds.holds_back(@waiting[i].caller, @waiting[i].serial) }
-
-  for at, entry in @waiting {
-    invariant every i in 0..at { holds.holds_back(@waiting[i].caller, @waiting[i].serial) }
-
-    // What follows a held request from the same caller is held too, and needs no lookup.
-    if at > 0 and entry.caller == @waiting[at - 1].caller { continue }
-    if not holds.is_held(entry.caller, entry.serial) { return at }
-  }
-
-  unreachable()
-}
-
-// A backlog is heavier than an empty queue, even if every estimate in it is zero.
-fn Waiting.weight(self) -> Int { max(@estimate.micros(), 1) }
-
-fn Queue.push(edit self, take entry: Waiting<T>) {
-  spec before = old self
-
-  claim identical(@waiting.items(), before.waiting.items() + [old entry])
-  claim identical(self, Queue { ..before, waiting: @waiting, waiting_work: @waiting_work })
-  claim every name: Text {
-    every serial: Int {
-      @has(name, serial)
-        == (before.has(name, serial) or (name == old entry.caller and serial == old entry.serial))
-    }
-  }
-
-  claim every name: Text {
-    sent_by(name, @waiting.items())
-      == sent_by(name, before.waiting.items()) + Int(name == old entry.caller)
-  }
-
-  @waiting_work += entry.weight()
-  @waiting.push_back(entry)
-}
-
-fn Queue.remove(edit self, at: Size) -> Waiting<T> {
-  require at < @waiting.size
-  spec before = old self
-
-  claim identical(result, before.waiting[at])
-  claim identical(@waiting.items(), before.waiting.items().without(at))
-  claim every i in 0..@waiting.size {
-    @waiting[i].serial == before.waiting[if i < at { i } else { i + 1 }].serial
-  }
-
-  claim identical(self, Queue { ..before, waiting: @waiting, waiting_work: @waiting_work })
-  claim before.has(result.caller, result.serial)
-  claim if before.is_in_order() {
-    every name: Text {
-      every serial: Int {
-        @has(name, serial)
-          == (before.has(name, serial) and not (name == result.caller and serial == result.serial))
-      }
-    }
-  }
-
-  claim every name: Text {
-    sent_by(name, @waiting.items())
-      == sent_by(name, before.waiting.items()) - Int(name == result.caller)
-  }
-
-  entry = @waiting.remove(at)
-  @waiting_work -= entry.weight()
-  prove every i in 0..before.waiting.size {
-    i == at or identical(@waiting[if i < at { i } else { i - 1 }], before.waiting[i])
-  }
-
-  entry
-}
-
-// This is a binary search, since requests wait in the order of their serial numbers.
-fn Queue.find(self, serial: Int) -> Size? {
-  proved require @is_in_order()
-  claim if result is some(at) { at < @waiting.size and @waiting[at].serial == serial }
-  claim if result is none {
-    every i in 0..@waiting.size { @waiting[i].serial != serial }
-  }
-
-  var low = 0, high = @waiting.size
-  while low < high {
-    decreases high - low
-    invariant every i in 0..@waiting.size {
-      if @waiting[i].serial == serial { low <= i < high }
-    }
-
-    middle = (low + high) / 2
-    found = @waiting[middle].serial
-    if found == serial { return middle }
-    if found < serial { low = middle + 1 } else { high = middle }
-  }
-
-  none
-}
-
-fn Queue.usage(self) -> Usage {
-  charged = plus(@account.used, @account.running_work)
-  Usage { waiting: @waiting.size, used: @account.used, charged }
-}
-
-fn Queue.turn(self, number: Size) -> Turn? {
-  if @is_ready {
-    Turn { queue: number, position: @account.position, since: @since }
-  } else {
-    none
-  }
 }

@@ -21,50 +21,6 @@ pub spec fn FairQueue.deals_like(self, other: FairQueue<T>) -> Bool {
   @key == other.key and @limits == other.limits
 }
 
-// Whether the two differ only in their requests and in some numbers.
-spec fn Queue.has_nothing_new(self, before: Queue<T>) -> Bool {
-  identical(self, Queue {
-    ..before,
-    waiting: @waiting,
-    waiting_work: @waiting_work,
-    account: @account,
-    since: @since,
-    is_ready: @is_ready,
-  })
-}
-
-spec fn Queue.is_in_order(self) -> Bool {
-  every i in 0..@waiting.size {
-    every j in 0..i { @waiting[j].serial < @waiting[i].serial }
-  }
-}
-
-spec fn Queue.is_all_before(self, serial: Int) -> Bool {
-  every i in 0..@waiting.size { @waiting[i].serial < serial }
-}
-
-spec fn Queue.is_all_after(self, serial: Int) -> Bool {
-  every i in 0..@waiting.size { serial < @waiting[i].serial }
-}
-
-// Whether the running requests are older than `serial`, and none is also waiting or there twice.
-spec fn Queue.has_started_once(self, serial: Int) -> Bool {
-  every i, run in @account.running {
-    run.serial < serial
-      and every j in 0..@waiting.size { @waiting[j].serial != run.serial }
-      and every j in 0..i { @account.running[j].serial != run.serial }
-  }
-}
-
-// Whether the running requests are in order, and older than `serial` and any that's waiting.
-spec fn Queue.has_started_in_order(self, serial: Int) -> Bool {
-  every i, run in @account.running {
-    run.serial < serial
-      and @is_all_after(run.serial)
-      and every j in 0..i { @account.running[j].serial < run.serial }
-  }
-}
-
 spec fn FairQueue.has_same_accounts(self, before: FairQueue<T>, except: Int?) -> Bool {
   every number in 0..@queues.size {
     number == except or identical(@queues[number].account, before.queues[number].account)
@@ -78,33 +34,12 @@ spec fn FairQueue.has_only_skipped(self, before: FairQueue<T>, except: Int?) -> 
   }
 }
 
-spec fn Queue.has_only_skipped(self, before: Queue<T>, level: Int) -> Bool {
-  if @is_ready and not before.is_ready {
-    @account.is_after_skip(before.account, level)
-  } else {
-    identical(@account, before.account)
-  }
-}
-
-spec fn Queue.is_after_update(self, before: Queue<T>, level: Int) -> Bool {
-  identical(self, Queue { ..before, account: @account, is_ready: @is_ready })
-    and @has_only_skipped(before, level)
-}
-
 // The level stays where it was, unless nothing is waiting or running. Then no queue is ahead of it.
 spec fn FairQueue.is_level_after(self, before: FairQueue<T>) -> Bool {
   if @waiting == 0 and @running == 0 {
     every queue in @queues { queue.account.position <= @level }
   } else {
     @level == before.level
-  }
-}
-
-spec fn Queue.is_placed_at(self, turn: Turn?) -> Bool {
-  if turn is some(place) {
-    @is_ready and place.position == @account.position
-  } else {
-    not @is_ready
   }
 }
 
@@ -140,15 +75,9 @@ spec fn FairQueue.is_next(self, queue: Int) -> Bool {
   }
 }
 
-spec fn sent_by<T: Owned>(caller: Str, line: [Waiting<T>]) -> Int {
-  line.count(entry => entry.caller == caller)
-}
-
 spec fn FairQueue.waiting_from(self, caller: Str) -> Int {
   @queues.sum(queue => sent_by(caller, queue.waiting.items()))
 }
-
-spec fn run_by(caller: Str, runs: [Running]) -> Int { runs.count(run => run.caller == caller) }
 
 spec fn FairQueue.running_from(self, caller: Str) -> Int {
   @queues.sum(queue => run_by(caller, queue.account.running))
@@ -180,15 +109,6 @@ spec fn FairQueue.has_older(self, caller: Str, serial: Int) -> Bool {
   }
 }
 
-// Whether this request is waiting in the queue.
-spec fn Queue.has(self, caller: Str, serial: Int) -> Bool { is_in(@waiting, caller, serial) }
-
-// This is given only the requests, so a proof needn't look inside it when other fields change.
-spec fn is_in<T: Owned>(waiting: Deque<Waiting<T>>, caller: Str, serial: Int) -> Bool {
-  opaque
-  any i in 0..waiting.size { waiting[i].caller == caller and waiting[i].serial == serial }
-}
-
 spec fn FairQueue.has_one_not_held(self, queue: Int) -> Bool {
   opaque
   any entry in @line(queue) { not @is_held(entry.caller, entry.serial) }
@@ -197,32 +117,4 @@ spec fn FairQueue.has_one_not_held(self, queue: Int) -> Bool {
 spec fn FairQueue.oldest_not_held(self, queue: Int) -> Int {
   opaque
   @line(queue).find_where(entry => not @is_held(entry.caller, entry.serial)) else 0
-}
-
-spec fn Queue.should_be_ready(self, number: Int, holds: Holds?) -> Bool {
-  if holds is some(kept) { kept.has_opener(number) } else { @waiting.size > 0 }
-}
-
-spec fn has_same_waiting<T: Owned>(holds: Holds, queues: [Queue<T>]) -> Bool {
-  every number in 0..queues.size {
-    every name: Text {
-      every serial: Int {
-        holds.is_waiting(name, number, serial) == queues[number].has(name, serial)
-      }
-    }
-  }
-}
-
-spec fn has_same_requests<T: Owned>(now: [Queue<T>], was: [Queue<T>]) -> Bool {
-  now.size == was.size
-    and now.sum(queue => queue.waiting.size) == was.sum(queue => queue.waiting.size)
-    and now.sum(queue => queue.account.running.size) == was.sum(queue => queue.account.running.size)
-    and every name: Text {
-      now.sum(queue => run_by(name, queue.account.running))
-        == was.sum(queue => run_by(name, queue.account.running))
-    }
-    and every name: Text {
-      now.sum(queue => sent_by(name, queue.waiting.items()))
-        == was.sum(queue => sent_by(name, queue.waiting.items()))
-    }
 }

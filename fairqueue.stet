@@ -266,7 +266,6 @@ pub fn FairQueue.submit(edit self, caller: Str, take request: T, estimate: Work)
 
   edit queue = @queues[chosen]
   queue.push(Waiting { serial: ticket.serial, caller, estimate, request })
-  if queue.waiting.size == 1 { queue.since = ticket.serial }
 
   // A new request can't change whether any other is held.
   _ = @callers.record(caller, :submit(chosen, ticket.serial))
@@ -320,30 +319,16 @@ pub fn FairQueue.dispatch(edit self) -> Started<T>? {
   at = @next_in(chosen)
   edit queue = @queues[chosen]
   if at >= queue.waiting.size { unreachable() }
-  Waiting { serial, caller, estimate, request } = queue.remove(at)
-  changed = @callers.record(caller, :start(chosen, serial))
-  spec starter = caller
+  serial = queue.waiting[at].serial
+  changed = @callers.record(queue.waiting[at].caller, :start(chosen, serial))
 
   // Estimates are left out of the level. If one were too high, a newcomer would be put behind work
   // that's never done, and would stay there when the estimate was corrected.
   @level = max(@level, queue.account.settled)
-  queue.account.start(Running { serial, caller, estimate })
-  queue.since = @events
+  request = queue.start(at, event: @events)
   @events += 1
   @waiting = Size.of(@waiting - 1) else unreachable()
   @running += 1
-
-  // Without these, it takes a long search to show that no caller's count of requests has changed.
-  prove every name: Text {
-    @queues.sum(each => sent_by(name, each.waiting.items()))
-      == before.waiting_from(name) - Int(name == starter)
-  }
-
-  prove every name: Text {
-    @queues.sum(each => run_by(name, each.account.running))
-      == before.running_from(name) + Int(name == starter)
-  }
-
   update_turns(edit @queues, edit @turns, @callers.holds, @level, chosen, changed)
   Started { ticket: Ticket { queue: chosen, serial }, request }
 }
@@ -392,7 +377,7 @@ pub fn FairQueue.finish(edit self, ticket: Ticket, used: Work) fails NotRunning 
   edit queue = @queues.get(ticket.queue) else fail NotRunning {}
   at = queue.account.running.find_where(run => run.serial == ticket.serial) else fail NotRunning {}
   changed = @callers.record(queue.account.running[at].caller, :finish(used))
-  queue.account.finish(at, used)
+  queue.finish(at, used)
   @running = Size.of(@running - 1) else unreachable()
   @furthest = max(@furthest, queue.account.settled)
   update_turns(edit @queues, edit @turns, @callers.holds, @level, ticket.queue, changed)

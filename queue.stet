@@ -11,8 +11,8 @@ pub data Waiting<T: Owned> { serial: Int, caller: Text, estimate: Work, request:
 pub type Queue<T: Owned> {
   pub readonly waiting: Deque<Waiting<T>> = Deque(),
   pub readonly waiting_work: Micros = 0,
-  pub account: Account = Account.new(),
-  pub since: Int = 0,                   // The event at which it began to wait for its next turn.
+  pub readonly account: Account = Account.new(),
+  since: Int = 0,                       // The event at which it began to wait for its next turn.
   pub readonly is_ready: Bool = false,  // Whether it has a request that's waiting and isn't held.
 }
   claim @waiting_work == @waiting.items().sum(entry => max(entry.estimate.micros(), 1))
@@ -26,7 +26,13 @@ pub fn Queue.push(edit self, take entry: Waiting<T>) {
   spec before = old self
 
   claim identical(@waiting.items(), before.waiting.items() + [old entry])
-  claim identical(self, Queue { ..before, waiting: @waiting, waiting_work: @waiting_work })
+  claim identical(self, Queue {
+    ..before,
+    waiting: @waiting,
+    waiting_work: @waiting_work,
+    since: @since,
+  })
+
   claim every name: Text {
     every serial: Int {
       @has(name, serial)
@@ -39,6 +45,7 @@ pub fn Queue.push(edit self, take entry: Waiting<T>) {
       == sent_by(name, before.waiting.items()) + Int(name == old entry.caller)
   }
 
+  if @waiting.is_empty() { @since = entry.serial }
   @waiting_work += entry.weight()
   @waiting.push_back(entry)
 }
@@ -76,6 +83,30 @@ pub fn Queue.remove(edit self, at: Size) -> Waiting<T> {
   }
 
   entry
+}
+
+// Moves a waiting request to the running ones, and returns what its caller submitted.
+pub fn Queue.start(edit self, at: Size, event: Int) -> T {
+  require at < @waiting.size
+  spec before = old self
+
+  // The request still counts for its caller, but now as a running one.
+  claim every name: Text {
+    moved = Int(name == before.waiting[at].caller)
+    sent_by(name, @waiting.items()) == sent_by(name, before.waiting.items()) - moved
+      and run_by(name, @account.running) == run_by(name, before.account.running) + moved
+  }
+
+  Waiting { serial, caller, estimate, request } = @remove(at)
+  @account.start(Running { serial, caller, estimate })
+  @since = event
+  request
+}
+
+pub fn Queue.finish(edit self, at: Size, used: Work) {
+  require at < @account.running.size
+
+  @account.finish(at, used)
 }
 
 // This is a binary search, since requests wait in the order of their serial numbers.

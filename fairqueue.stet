@@ -13,13 +13,15 @@ must only panic explicitly
 
 import ./account { Account, Running }
 import ./callers { Callers }
-import ./floods
+import ./floods { Bystander }
 import ./hand
 import ./holds
 import ./queue { Queue, Waiting, has_same_waiting, run_by, sent_by, update_turns }
 import ./turns { Turns }
 import ./units { excess, plus, total_is_too_large }
 import ./unreachable { unreachable }
+
+part census
 
 // These are only for the prover. The claims below use the terms in proofs/definitions.stet.
 part proofs/caller_limit, proofs/definitions, proofs/hands, proofs/lemmas, proofs/no_starving
@@ -441,7 +443,7 @@ pub fn FairQueue.usage(self, queue: Size) -> Usage {
 }
 
 // Reports the floods, which are the callers with at least `flood_size` requests waiting, and the
-// other callers whose hands share a queue with one. It looks at every waiting and running request.
+// other callers whose hands share a queue with one. It looks at every caller and running request.
 //
 // No record is kept of a caller with nothing waiting or running, even if it was just refused. To
 // have such callers covered too, name them in `others`. Their refusals are only in the total.
@@ -480,90 +482,8 @@ pub fn FairQueue.report(self, flood_size: Count, others: [Text] = []) -> Report 
     }
   }
 
-  (waiting, running) = (@count_waiting(others), @count_running())
-  tallies = @callers.tallies.for_report(flood_size)
-  callers = waiting.map((name, count) => {
-    Caller {
-      name,
-      waiting: count,
-      running: running.get(name) else 0,
-      refused: tallies.refusals_of(name),
-      used: tallies.used_by(name),
-      hand: @hand_of(name),
-    }
-  })
-
-  prove callers.all_distinct(caller => caller.name)
-  prove every caller in callers {
-    @is_covered(caller.name, others)
-      and caller.waiting == @waiting_from(caller.name)
-      and caller.running == @running_from(caller.name)
-      and caller.refused == @callers.tallies.refusals_of(caller.name)
-      and (caller.waiting < flood_size or caller.used == @callers.tallies.used_by(caller.name))
-      and caller.hand == @hand_of(caller.name)
-  }
-
-  prove every name: Text {
-    if @is_covered(name, others) {
-      any caller in callers { caller.name == name }
-    }
-  }
-
-  Report { ..floods.assemble(callers, flood_size), refused: @refused }
-}
-
-// Counts the waiting requests of each caller that has any request here, or is named in `others`.
-fn FairQueue.count_waiting(self, others: [Text]) -> Map<Text, Size> {
-  claim every name: Text { result.has(name) == @is_covered(name, others) }
-
-  claim every name: Text { (result.get(name) else 0) == @waiting_from(name) }
-
-  var waiting = Map<Text, Size>()
-  for number, queue in @queues {
-    invariant every name: Text {
-      count = @queues[..number].sum(done => sent_by(name, done.waiting.items()))
-      (waiting.get(name) else 0) == count and waiting.has(name) == (count > 0)
-    }
-
-    for at, entry in queue.waiting {
-      invariant every name: Text {
-        count = @queues[..number].sum(done => sent_by(name, done.waiting.items()))
-          + sent_by(name, queue.waiting.items()[..at])
-        (waiting.get(name) else 0) == count and waiting.has(name) == (count > 0)
-      }
-
-      waiting.get_or_insert(entry.caller, 0) += 1
-    }
-  }
-
-  running = @queues.flat_map(queue => queue.account.running)
-  for run in running { _ = waiting.get_or_insert(run.caller, 0) }
-  for name in others { _ = waiting.get_or_insert(name, 0) }
-  waiting
-}
-
-fn FairQueue.count_running(self) -> Map<Text, Size> {
-  claim every name: Text { (result.get(name) else 0) == @running_from(name) }
-
-  var running = Map<Text, Size>()
-  for number, queue in @queues {
-    invariant every name: Text {
-      (running.get(name) else 0)
-        == @queues[..number].sum(done => run_by(name, done.account.running))
-    }
-
-    for at, run in queue.account.running {
-      invariant every name: Text {
-        (running.get(name) else 0)
-          == @queues[..number].sum(done => run_by(name, done.account.running))
-            + run_by(name, queue.account.running[..at])
-      }
-
-      running.get_or_insert(run.caller, 0) += 1
-    }
-  }
-
-  running
+  (flooding, bystanders) = @census(flood_size, others)
+  floods.assemble(flooding, bystanders, @refused)
 }
 
 // A queue can be full of small requests and still be the lightest, so room is tested first.

@@ -1,4 +1,4 @@
-// Works out which callers are flooding, and who shares their queues.
+// Says what's in a report, how it's printed and encoded, and who shares a queue with a flood.
 import format
 import json { Json }
 
@@ -20,6 +20,7 @@ pub Used is Json {
   }
 }
 
+// A caller that's flooding.
 pub data Caller is Json {
   name: Text,
   waiting: Size,
@@ -29,6 +30,7 @@ pub data Caller is Json {
   hand: List<Size>,
 }
 
+// A caller that isn't flooding, but shares a queue with one that is.
 pub data Neighbor is Json {
   name: Text,
   shared: List<Size>,  // The queues of its hand that are also in some flood's.
@@ -80,18 +82,21 @@ fn quote(name: Str) -> Text {
   quoted
 }
 
-pub fn assemble(callers: [Caller], flood_size: Int) -> Report {
-  claim is_permutation(result.floods, callers.filter(caller => caller.waiting >= flood_size))
-  claim is_permutation(result.neighbors, neighbors_among(callers, flood_size, result.floods))
+// A caller that isn't flooding. It's a neighbor if it turns out to share a queue with a flood.
+pub data Bystander { name: Text, refused: Size, hand: List<Size> }
+
+pub fn assemble(take floods: List<Caller>, bystanders: [Bystander], refused: Size) -> Report {
+  claim is_permutation(result.floods, old floods) and result.refused == refused
+  claim is_permutation(result.neighbors, neighbors_among(bystanders, result.floods))
   claim result.is_in_order()
-  claim every caller in callers {
-    if caller.waiting < flood_size and shares_a_queue(caller.hand, result.floods) {
-      result.neighbors.any(neighbor => neighbor.name == caller.name)
+  claim every bystander in bystanders {
+    if shares_a_queue(bystander.hand, result.floods) {
+      result.neighbors.any(neighbor => neighbor.name == bystander.name)
     }
   }
 
-  var floods = callers.filter(caller => caller.waiting >= flood_size), flooded = Set<Size>()
   floods.sort_by(flood => (-flood.waiting, flood.name[..]))
+  var flooded = Set<Size>()
   for at, flood in floods {
     invariant every queue: Size { flooded.has(queue) == is_flooded(queue, floods[..at]) }
 
@@ -99,19 +104,19 @@ pub fn assemble(callers: [Caller], flood_size: Int) -> Report {
   }
 
   var neighbors = List<Neighbor>()
-  for at, caller in callers {
-    invariant neighbors == neighbors_among(callers[..at], flood_size, floods)
+  for at, each in bystanders {
+    invariant neighbors == neighbors_among(bystanders[..at], floods)
 
-    shared = caller.hand.filter(queue => flooded.has(queue))
-    prove shared == as_neighbor(caller.name, caller.hand, caller.refused, floods).shared
-    if caller.waiting < flood_size and not shared.is_empty() {
-      is_trapped = shared.size == caller.hand.size
-      neighbors.push(Neighbor { name: caller.name, shared, is_trapped, refused: caller.refused })
+    shared = each.hand.filter(queue => flooded.has(queue))
+    prove shared == as_neighbor(each.name, each.hand, each.refused, floods).shared
+    if not shared.is_empty() {
+      is_trapped = shared.size == each.hand.size
+      neighbors.push(Neighbor { name: each.name, shared, is_trapped, refused: each.refused })
     }
   }
 
   neighbors.sort_by(neighbor => (-neighbor.shared.size, neighbor.name[..]))
-  Report { floods, neighbors }
+  Report { floods, neighbors, refused }
 }
 
 pub spec fn is_flooded(queue: Size, floods: [Caller]) -> Bool {
@@ -127,10 +132,10 @@ pub spec fn as_neighbor(name: Text, hand: List<Size>, refused: Size, floods: [Ca
   Neighbor { name, shared, is_trapped: hand.all(queue => is_flooded(queue, floods)), refused }
 }
 
-pub spec fn neighbors_among(callers: [Caller], flood_size: Int, floods: [Caller]) -> [Neighbor] {
-  callers
-    .filter(caller => caller.waiting < flood_size and shares_a_queue(caller.hand, floods))
-    .map(caller => as_neighbor(caller.name, caller.hand, caller.refused, floods))
+pub spec fn neighbors_among(bystanders: [Bystander], floods: [Caller]) -> [Neighbor] {
+  bystanders
+    .filter(each => shares_a_queue(each.hand, floods))
+    .map(each => as_neighbor(each.name, each.hand, each.refused, floods))
 }
 
 pub spec fn Report.is_in_order(self) -> Bool {

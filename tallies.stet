@@ -5,9 +5,9 @@ import ./floods { Used }
 import ./units { Work }
 import ./unreachable { unreachable }
 
-type Tally { requests: Size = 0, refused: Size = 0, used: Used = 0 }
+pub data Tally { requests: Size = 0, refused: Size = 0, used: Used = 0 }
 
-pub type Tallies { by_caller: Map<Text, Tally> }
+pub type Tallies { pub readonly by_caller: Map<Text, Tally> }
   claim every _, tally in @by_caller { tally.requests > 0 }
 
   // A new field that could grow with the callers is refused here.
@@ -16,25 +16,6 @@ pub type Tallies { by_caller: Map<Text, Tally> }
   }
 
 pub fn Tallies.new() -> Tallies { Tallies { by_caller: Map() } }
-
-pub fn Tallies.refusals_of(self, caller: Str) -> Size { @by_caller.get(caller)?.refused else 0 }
-
-pub fn Tallies.used_by(self, caller: Str) -> Used { @by_caller.get(caller)?.used else 0 }
-
-// Leaves out the callers for which a report would show only zeros, which makes it quicker to look
-// up a great many. Work is only shown for a flood.
-pub fn Tallies.for_report(self, flood_size: Int) -> Tallies {
-  claim every name: Text { result.refusals_of(name) == @refusals_of(name) }
-  claim every name: Text {
-    if @requests_of(name) >= flood_size { result.used_by(name) == @used_by(name) }
-  }
-
-  by_caller = @by_caller.filter((_, tally) => {
-    tally.refused > 0 or (tally.used > 0 and tally.requests >= flood_size)
-  })
-
-  Tallies { by_caller }
-}
 
 // A refusal never adds a record, or anyone could use up memory by being refused under new names.
 pub fn Tallies.add_refusal(edit self, caller: Str) {
@@ -97,3 +78,9 @@ pub spec fn Tallies.knows(self, caller: Str) -> Bool { @by_caller.has(caller) }
 pub spec fn Tallies.requests_of(self, caller: Str) -> Int {
   @by_caller.get(caller)?.requests else 0
 }
+
+pub spec fn Tallies.refusals_of(self, caller: Str) -> Size {
+  @by_caller.get(caller)?.refused else 0
+}
+
+pub spec fn Tallies.used_by(self, caller: Str) -> Used { @by_caller.get(caller)?.used else 0 }

@@ -89,9 +89,28 @@ spec fn FairQueue.requests_from(self, caller: Str) -> Int {
 
 // Whether a report knows of this caller.
 spec fn FairQueue.is_covered(self, caller: Text, others: [Text]) -> Bool {
-  @waiting_from(caller) > 0
-    or others.has(caller)
-    or @queues.flat_map(queue => queue.account.running).any(run => run.caller == caller)
+  @requests_from(caller) > 0 or others.has(caller)
+}
+
+spec fn FairQueue.is_flood(self, flood: Caller, flood_size: Int) -> Bool {
+  flood.waiting >= flood_size
+    and flood.waiting == @waiting_from(flood.name)
+    and flood.running == @running_from(flood.name)
+    and flood.refused == @callers.tallies.refusals_of(flood.name)
+    and flood.used == @callers.tallies.used_by(flood.name)
+    and flood.hand == @hand_of(flood.name)
+}
+
+spec fn FairQueue.is_bystander(
+  self,
+  bystander: Bystander,
+  flood_size: Int,
+  others: [Text],
+) -> Bool {
+  @is_covered(bystander.name, others)
+    and @waiting_from(bystander.name) < flood_size
+    and bystander.refused == @callers.tallies.refusals_of(bystander.name)
+    and bystander.hand == @hand_of(bystander.name)
 }
 
 // Which requests are held, in terms of the queues alone.

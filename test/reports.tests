@@ -2,18 +2,20 @@
 // "A1" is caller A's first request.
 import json
 import ../fairqueue { Caller, FairQueue, Full, Limits, Neighbor, NotRunning, Report, Ticket, Used }
-import ../floods { assemble }
+import ../floods { Bystander, assemble }
 import ./support/helpers { Driver, one_queue, room_for_3 }
 
 // Who is listed.
 
 fn caller(name: Str, waiting: Size, hand: [Size]) -> Caller { Caller { name, waiting, hand } }
 
+fn bystander(name: Str, hand: [Size]) -> Bystander { Bystander { name, refused: 0, hand } }
+
 test "two floods can trap a caller between them" {
   small = caller("small", 10, [0, 1])
   large = caller("large", 99, [1, 2])
-  others = [caller("ann", 9, [2, 3]), caller("bo", 0, [2, 0]), caller("cy", 1, [3, 4])]
-  expect assemble(others + [small, large], 10) == Report {
+  others = [bystander("ann", [2, 3]), bystander("bo", [2, 0]), bystander("cy", [3, 4])]
+  expect assemble([small, large], others, refused: 0) == Report {
     floods: [large, small],
     neighbors: [
       Neighbor { name: "bo", shared: [2, 0], is_trapped: true },
@@ -23,16 +25,20 @@ test "two floods can trap a caller between them" {
 }
 
 test "with no flood, nobody is a neighbor" {
-  callers = [caller("ann", 9, [0, 1]), caller("bo", 9, [0, 1])]
-  expect assemble(callers, 10) == Report { floods: [], neighbors: [] }
+  others = [bystander("ann", [0, 1]), bystander("bo", [0, 1])]
+  expect assemble([], others, refused: 0) == Report { floods: [], neighbors: [] }
+}
+
+fn reordered<T: Owned + Copy>(items: [T], first: Int) -> List<T> {
+  (items[first..] + items[..first]).reversed()
 }
 
 test "ties are listed by name, byte for byte, whatever order the callers came in" {
   names: List<Text> = ["", "Zed", "ann", "anne", "bo", "émile"]
   floods = names.map(name => caller(name, 10, [0, 1]))
-  neighbors = names.map(name => caller("{name}!", 0, [1, 2]))
-  (all, first) = ((floods + neighbors).reversed(), each(0..12))
-  found = assemble(all[first..] + all[..first], 10)
+  neighbors = names.map(name => bystander("{name}!", [1, 2]))
+  first = each(0..6)
+  found = assemble(reordered(floods, first), reordered(neighbors, first), refused: 0)
   expect found.floods == floods
   expect found.neighbors.map(neighbor => neighbor.name) == names.map(name => "{name}!")
 }
@@ -395,7 +401,7 @@ test "whatever is in a name, it's printed with just the harmful characters escap
 }
 
 test "a name is printed in quotes, and can't start a new line" {
-  found = assemble([caller("a\"\n", 2, [0, 1]), caller("b\u{1b}", 0, [1, 2])], 2)
+  found = assemble([caller("a\"\n", 2, [0, 1])], [bystander("b\u{1b}", [1, 2])], refused: 0)
   expect "{found.floods}"
     == `[Caller { name: "a\"\n", waiting: 2, running: 0, refused: 0, used: 0, hand: [0, 1] }]`
   expect "{found.neighbors}"

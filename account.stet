@@ -9,6 +9,9 @@ import ./units { Micros, Work, plus }
 
 pub data Running { serial: Int, caller: Text, estimate: Work }
 
+// `running` and `bases` are separate lists because a finish moves every base, while the requests
+// stay as they are. So the claims can say that `running` only gains or loses one item, and nothing
+// that's proved of the other requests has to be proved again.
 pub type Account {
   pub readonly running: List<Running> = [],  // In the order that they started.
   pub readonly bases: List<Micros> = [],     // For each of those, the settled position before it.
@@ -56,6 +59,7 @@ pub fn Account.start(edit self, take run: Running) {
   @position += run.estimate.micros()
   @bases.push(@settled)
   @running.push(run)
+  @peak.raise_to(@running.size)
 }
 
 // Puts the work that a running request used in its place in the history.
@@ -80,11 +84,16 @@ pub fn Account.finish(edit self, at: Size, used: Work) {
   }
 
   @position = max(@settled, reached)
+  @give_back_room()
+}
 
-  // Otherwise every queue that was ever flooded would keep room for `concurrency` requests.
-  if @peak.should_shrink_to(@running.size) or @running.is_empty() {
+// A Peak always allows room for a few requests. There may be a million queues, so one with nothing
+// running gives that back too.
+fn Account.give_back_room(edit self) {
+  if @running.is_empty() or @peak.is_far_above(@running.size) {
     @running.shrink_to_fit()
     @bases.shrink_to_fit()
+    @peak = Peak.new(@running.size)
   }
 }
 

@@ -184,7 +184,10 @@ fn Sender.apply(edit self, event: Event, limit: Count) {
   }
 
   match event {
-    :submit(queue, serial) => @lanes.get_or_insert(queue, Lane {}).serials.push_back(serial)
+    :submit(queue, serial) => {
+      @lanes.get_or_insert(queue, Lane {}).push(serial)
+      @peak.raise_to(@lanes.size)
+    }
     :start(queue, serial) => {
       @remove(queue, serial)
       @running += 1
@@ -209,10 +212,19 @@ fn Sender.remove(edit self, queue: Size, serial: Int) {
   lane.serials.remove(lane.place_of(serial))
   if lane.serials.is_empty() {
     @lanes.swap_remove(queue)
-    if @peak.should_shrink_to(@lanes.size) { @lanes.shrink_to_fit() }
-  } else if lane.peak.should_shrink_to(lane.serials.size) {
+    if @peak.is_far_above(@lanes.size) {
+      @lanes.shrink_to_fit()
+      @peak = Peak.new(@lanes.size)
+    }
+  } else if lane.peak.is_far_above(lane.serials.size) {
     lane.serials.shrink_to_fit()
+    lane.peak = Peak.new(lane.serials.size)
   }
+}
+
+fn Lane.push(edit self, serial: Int) {
+  @serials.push_back(serial)
+  @peak.raise_to(@serials.size)
 }
 
 fn Lane.place_of(self, serial: Int) -> Size {

@@ -321,13 +321,13 @@ pub fn FairQueue.dispatch(edit self) -> Started<T>? {
   at = @next_in(chosen)
   edit queue = @queues[chosen]
   if at >= queue.waiting.size { unreachable() }
-  serial = queue.waiting[at].serial
-  changed = @callers.record(queue.waiting[at].caller, :start(chosen, serial))
+  Waiting { serial, caller, estimate, request } = queue.remove(at)
+  changed = @callers.record(caller, :start(chosen, serial))
 
   // Estimates are left out of the level. If one were too high, a newcomer would be put behind work
   // that's never done, and would stay there when the estimate was corrected.
   @level = max(@level, queue.account.settled)
-  request = queue.start(at, event: @events)
+  queue.start(Running { serial, caller, estimate }, event: @events)
   @events += 1
   @waiting = Size.of(@waiting - 1) else unreachable()
   @running += 1

@@ -85,26 +85,32 @@ pub fn Queue.remove(edit self, at: Size) -> Waiting<T> {
   entry
 }
 
-// Moves a waiting request to the running ones, and returns what its caller submitted.
-pub fn Queue.start(edit self, at: Size, event: Int) -> T {
-  require at < @waiting.size
-  spec before = old self
-
-  // The request still counts for its caller, but now as a running one.
+// Charges for a request that has just been removed, and begins the wait for the next turn.
+pub fn Queue.start(edit self, take run: Running, event: Int) {
+  claim @account.is_after_start(old @account, old run)
+  claim identical(self, Queue { ..old self, account: @account, since: event })
   claim every name: Text {
-    moved = Int(name == before.waiting[at].caller)
-    sent_by(name, @waiting.items()) == sent_by(name, before.waiting.items()) - moved
-      and run_by(name, @account.running) == run_by(name, before.account.running) + moved
+    run_by(name, @account.running)
+      == run_by(name, old @account.running) + Int(name == old run.caller)
   }
 
-  Waiting { serial, caller, estimate, request } = @remove(at)
-  @account.start(Running { serial, caller, estimate })
+  @account.start(run)
   @since = event
-  request
 }
 
 pub fn Queue.finish(edit self, at: Size, used: Work) {
   require at < @account.running.size
+  spec running = old @account.running
+
+  claim @account.is_after_finish(old @account, at, used, skip: 0)
+  claim identical(self, Queue { ..old self, account: @account })
+  claim every serial: Int {
+    if (old self).has_started_once(serial) { @has_started_once(serial) }
+  }
+
+  claim every name: Text {
+    run_by(name, @account.running) == run_by(name, running) - Int(name == running[at].caller)
+  }
 
   @account.finish(at, used)
 }
@@ -140,12 +146,15 @@ pub fn Queue.first_not_held(self, holds: Holds) -> Size {
     and not holds.holds_back(@waiting[result].caller, @waiting[result].serial)
   claim every i in 0..result { holds.holds_back(@waiting[i].caller, @waiting[i].serial) }
 
+  var last_held: Str? = none
   for at, entry in @waiting {
     invariant every i in 0..at { holds.holds_back(@waiting[i].caller, @waiting[i].serial) }
+    invariant if last_held is some(caller) { at > 0 and caller == @waiting[at - 1].caller }
 
     // What follows a held request from the same caller is held too, and needs no lookup.
-    if at > 0 and entry.caller == @waiting[at - 1].caller { continue }
+    if last_held is some(caller) and entry.caller == caller { continue }
     if not holds.is_held(entry.caller, entry.serial) { return at }
+    last_held = entry.caller
   }
 
   unreachable()
@@ -161,7 +170,7 @@ pub inline fn update_turns<T: Owned>(
   moved: Size,
   others: [Size],
 ) {
-  proved require turns.size == queues.size and moved < queues.size
+  require turns.size == queues.size and moved < queues.size
   proved require if holds is some(kept) { kept.size() == queues.size }
   proved require every number in others { number < queues.size }
   proved require every number, queue in queues {

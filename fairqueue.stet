@@ -262,6 +262,8 @@ pub fn FairQueue.submit(edit self, caller: Str, take request: T, estimate: Work)
     fail Full { request }
   }
 
+  // Without this, an importer's release has a long search to show that the request is the newest.
+  proof allows_a_new_request(self, caller, chosen)
   ticket = Ticket { queue: chosen, serial: @events }
   @events += 1
   @waiting += 1
@@ -515,7 +517,7 @@ fn FairQueue.load(self, queue: Size) -> Micros {
 fn FairQueue.next_in(self, queue: Size) -> Size {
   require queue < @queues.size
   proved require @queues[queue].is_ready
-  claim result == @oldest_not_held(queue) and result < @line(queue).size
+  claim result == @oldest_not_held(queue) and result < @line(queue).size and @waiting > 0
   claim if @callers.holds is some(holds) {
     entry = @line(queue)[result]
     holds.allows(entry.caller, :start(queue, entry.serial))

@@ -60,3 +60,8 @@ proof fn all_ready_unless_held<T: Owned>(jobs: FairQueue<T>) {
     ready_unless_held(jobs, queue)
   }
 }
+
+proof fn allows_a_new_request<T: Owned>(jobs: FairQueue<T>, caller: Str, queue: Size) {
+  require queue < jobs.queues.size
+  claim if jobs.callers.holds is some(kept) { kept.allows(caller, :submit(queue, jobs.events)) }
+}

@@ -25,4 +25,4 @@ README.md explains the words that are used here, such as *held*, *position* and 
 - A queue that's ahead stays ahead even if it empties, until nothing at all is waiting or running.
 - A request that reports no work is charged none, but its queue skips a microsecond, so that such requests can't keep the turn forever.
 - A report lists floods by most waiting, and neighbors by most queues shared, and then each by name.
-- Callers' names are compared byte for byte. A printed report quotes them as JSON does, and also escapes U+007F to U+009F, U+2028 to U+202E and U+2066 to U+2069.
+- Callers' names are compared byte for byte. A printed report quotes them as JSON does, and also escapes U+007F to U+009F, U+2028 to U+202E and U+2066 to U+2069, in the form `\u009b`.

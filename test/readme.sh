@@ -1,22 +1,13 @@
 #!/bin/sh
-# Releases README.md's example in a new project, and runs it.
+# Releases README.md's example in a new project, and checks that it prints what README.md shows.
 set -eu
 . test/support/importer.sh
 
-sed -n '/^```stet$/,/^```$/p' "$package/README.md" | grep -v '^```' >src/main.stet
+# Prints README.md's block of code in the language $1.
+block() { sed -n "/^\`\`\`$1\$/,/^\`\`\`\$/p" "$package/README.md" | grep -v '^```'; }
+
+block stet >src/main.stet
+block text >expected
 release_and_run
-
-cat >expected <<'END'
-refused page 7
-crawler is flooding
-running checkout
-running page 1
-running page 2
-running page 3
-running page 4
-running page 5
-running page 6
-END
-
-# The order of the turns depends on times from a real clock.
-{ head -n 2 printed; tail -n +3 printed | sort; } | diff expected -
+diff expected printed
+stet run src/main.stet | diff expected -
